@@ -1,0 +1,137 @@
+// Reads a funnel from the text that a person writes:
+//
+//     # A comment
+//     Lead -> Demo: 400
+//     cost Demo: 80.50
+//     outcome Won
+import big { Integer }
+import system
+import unicode
+import ./fraction { Fraction }
+import ./funnel { Funnel, Move, Place, Step }
+
+pub table Problem | message: Str {
+  unknown_line    | "expected 'FROM -> TO: COUNT', 'cost STAGE: AMOUNT' or 'outcome NAME'"
+  bad_name        | "a name can't be blank, or have -> or a control character in it"
+  bad_count       | "a count is a whole number in plain digits, such as 0 or 1200"
+  bad_cost        | "a cost is a number with no sign or currency, such as 80 or 2.50"
+  second_cost     | "this name already has a cost"
+  second_outcome  | "this name is already an outcome"
+  not_in_a_move   | "no move has this name. Check its spelling, or list a move with a count of 0"
+  leaves_outcome  | "an outcome is final, so no move can leave it"
+  no_moves        | "there are no moves. Add a line such as 'Lead -> Won: 10'"
+  no_outcomes     | "there are no outcomes. Add a line such as 'outcome Won'"
+}
+
+// `line` is none for a problem with the file as a whole.
+pub data Mistake { line: Int?, problem: Problem }
+
+pub fn Mistake.message(self) -> Text {
+  if @line is some(line) { "line {line}: {@problem.message}" } else { @problem.message }
+}
+
+// A step as it's written, before its names are looked up.
+pub data NamedStep { from: Text, to: Text }
+
+type Entry = move(NamedStep, Integer) | cost(Text, Fraction) | outcome(Text)
+
+pub fn parse(text: Str) -> Funnel {
+  var entries = List<(Int, Entry)>()
+  for index, raw in text.trim_prefix("\u{feff}").lines() {
+    line = unicode.trim(raw)
+    if line.is_empty() or line.starts_with("#") { continue }
+    entry = parse_entry(line) catch problem { fail Mistake { line: index + 1, problem } }
+    entries.push((index + 1, entry))
+  }
+
+  assemble(entries)
+}
+
+// Reads `FROM -> TO`.
+pub fn parse_step(text: Str) -> NamedStep {
+  (from, some(to)) = text.cut_text("->") else fail Problem.unknown_line
+  NamedStep { from: parse_name(from), to: parse_name(to) }
+}
+
+fn parse_name(text: Str) -> Text {
+  name = unicode.trim(text)
+  if name.is_empty() or name.contains("->") or name.chars.any(char => char.is_unsafe_to_print()) {
+    fail Problem.bad_name
+  }
+
+  name
+}
+
+// An arrow always makes a move, so that a stage can be called "cost review".
+fn parse_entry(line: Str) -> Entry {
+  if line.contains("->") {
+    (step, some(digits)) = line.cut_last(':') else fail Problem.unknown_line
+    count = big.Nat.parse_decimal(unicode.trim(digits), system.no_limit) else fail Problem.bad_count
+    return :move(parse_step(step), count.to_integer())
+  }
+
+  (keyword, some(rest)) = line.cut(' ') else fail Problem.unknown_line
+  match keyword.lower_ascii() {
+    "outcome" => :outcome(parse_name(rest))
+    "cost" => {
+      (name, some(amount)) = rest.cut_last(':') else fail Problem.unknown_line
+      cost = fraction.parse_decimal(unicode.trim(amount)) else fail Problem.bad_cost
+      :cost(parse_name(name), cost)
+    }
+    else => fail Problem.unknown_line
+  }
+}
+
+// The places that have been named so far. Each keeps its first spelling.
+type Roster { places: List<Place> = [], positions: Map<Text, Size> = Map() }
+
+fn Roster.find(self, name: Str) -> Size? { @positions.get(unicode.name_key(name)) }
+
+fn Roster.find_or_add(edit self, name: Str) -> Size {
+  if @find(name) is some(position) { return position }
+  position = @places.size
+  @positions[unicode.name_key(name)] = position
+  @places.push(Place { name, cost: fraction.zero() })
+  position
+}
+
+// The lines may come in any order, so this takes the outcomes, then the moves, then the costs.
+fn assemble(entries: [(Int, Entry)]) -> Funnel {
+  var roster = Roster {}
+  for (line, entry) in entries {
+    :outcome(name) = entry else continue
+    if roster.find(name) is not none { fail Mistake { line, problem: :second_outcome } }
+    _ = roster.find_or_add(name)
+  }
+
+  outcome_count = roster.places.size
+  var counts = Map<Step, Integer>(), in_a_move = Set<Size>()
+  for (line, entry) in entries {
+    :move(named, count) = entry else continue
+    step = Step { from: roster.find_or_add(named.from), to: roster.find_or_add(named.to) }
+    if step.from < outcome_count { fail Mistake { line, problem: :leaves_outcome } }
+    edit total = counts.get_or_insert(step, Integer.from_int(0))
+    total = total.add(count)
+    in_a_move.extend([step.from, step.to])
+  }
+
+  if counts.is_empty() { fail Mistake { line: none, problem: :no_moves } }
+  if outcome_count == 0 { fail Mistake { line: none, problem: :no_outcomes } }
+
+  var has_cost = Set<Size>()
+  for (line, entry) in entries {
+    (:outcome(name) | :cost(name, _)) = entry else continue
+    place = roster.find(name) else fail Mistake { line, problem: :not_in_a_move }
+    if not in_a_move.has(place) { fail Mistake { line, problem: :not_in_a_move } }
+    if entry is :cost(_, cost) {
+      if not has_cost.add(place) { fail Mistake { line, problem: :second_cost } }
+      roster.places[place].cost = cost
+    }
+  }
+
+  Funnel {
+    places: roster.places,
+    outcome_count,
+    moves: counts.map((step, count) => Move { step, count }),
+  }
+}

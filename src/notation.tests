@@ -1,0 +1,75 @@
+import tasks
+
+const sample = "# Spring\nLead -> Demo: 40\ncost Demo: 2.50\n\nDemo -> Won: 7\noutcome Won\n"
+
+fn moves_of(text: Str) -> List<Text> {
+  read = parse(text)
+  read.moves.map(move => "{read.name(move.step.from)}>{read.name(move.step.to)}={move.count}")
+}
+
+fn mistake_in(text: Str) -> Mistake? {
+  _ = parse(text) catch mistake { return mistake }
+  none
+}
+
+test "reads moves, costs and outcomes in any order" {
+  read = parse(sample)
+  expect read.outcome_count == 1
+  expect read.places.map(place => "{place.name} {place.cost.exact_text()}")
+    == ["Won 0", "Lead 0", "Demo 5/2"]
+  expect moves_of(sample) == ["Lead>Demo=40", "Demo>Won=7"]
+  expect read.find(" DEMO") == 2 and read.find("Dem") is none
+}
+
+test "a repeated move is added up, whatever the case of its names" {
+  expect moves_of("outcome Won\nÉté -> Won: 1\n été->WON:18446744073709551615 ")
+    == ["Été>Won=18446744073709551616"]
+}
+
+test "accepts a file from Windows" {
+  expect moves_of("\u{feff}Outcome Won\r\nLead -> Won: 1\r\n") == ["Lead>Won=1"]
+}
+
+test "a name may have a keyword, a colon or a hash in it" {
+  expect moves_of("outcome Won\ncost review -> Call #2: late: 3\nCall #2: late -> Won: 0")
+    == ["cost review>Call #2: late=3", "Call #2: late>Won=0"]
+}
+
+test "a bad line is refused, by its number" {
+  cases: List<(Text, Problem)> = [
+    ("Lead", :unknown_line),
+    ("Lead Demo: 4", :unknown_line),
+    ("Lead -> Demo", :unknown_line),
+    ("cost Lead", :unknown_line),
+    ("-> Demo: 4", :bad_name),
+    ("Lead -> Demo -> Won: 4", :bad_name),
+    ("Le\u{1b}ad -> Demo: 4", :bad_name),
+    ("Lead -> Demo:", :bad_count),
+    ("Lead -> Demo: -4", :bad_count),
+    ("Lead -> Demo: 1.5", :bad_count),
+    ("Lead -> Demo: 1,200", :bad_count),
+    ("cost Lead: -1", :bad_cost),
+    ("cost demo: 3", :second_cost),
+    ("outcome won", :second_outcome),
+    ("cost Dmeo: 3", :not_in_a_move),
+    ("outcome Lost", :not_in_a_move),
+    ("Won -> Lead: 0", :leaves_outcome),
+  ]
+
+  for (line, problem) in cases {
+    expect mistake_in(sample + line) == Mistake { line: 7, problem }
+  }
+}
+
+expect mistake_in(each("", "outcome Won")) == Mistake { line: none, problem: :no_moves }
+expect mistake_in("Lead -> Won: 1") == Mistake { line: none, problem: :no_outcomes }
+
+test "damaged input is read or refused" (position: u16, new_byte: u8?) {
+  var input = copy sample.bytes
+  index = Int(position) % input.size
+  if new_byte is some(byte) { input[index] = byte } else { input.truncate(index) }
+  _ = tasks.isolated(
+    limits: tasks.Limits { cpu: :total(1s), memory: 1 << 28 },
+    () => mistake_in(input.utf8_lossy()),
+  )
+}
