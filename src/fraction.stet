@@ -35,6 +35,7 @@ pub fn ratio(numerator: Int, denominator: Int) -> Fraction {
   Fraction(Integer.from_int(numerator), Integer.from_int(denominator))
 }
 
+pub fn whole(number: Integer) -> Fraction { Fraction(number, Integer.from_int(1)) }
 pub fn zero() -> Fraction { ratio(0, 1) }
 pub fn one() -> Fraction { ratio(1, 1) }
 
