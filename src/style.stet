@@ -1,0 +1,117 @@
+// Writes exact figures for people to read. This is the only place where anything is rounded.
+import big { Integer }
+import ./fraction { Fraction }
+import ./outlook { Amount }
+import ./shares { Shares }
+
+pub type Style = exact | rounded(places: Size)
+
+pub fn Style.number(self, value: Fraction, rounding: Round = :half_up) -> Text {
+  :rounded(places) = self else return value.exact_text()
+  units = value.numerator.mul(power_of_ten(places)).div_rounded(value.denominator, rounding)
+    else panic("a denominator isn't zero")
+  with_point(units, places)
+}
+
+// An exact share is a fraction of one, and not of a hundred.
+pub fn Style.percent(self, share: Fraction, rounding: Round = :half_up) -> Text {
+  if self is :exact { return share.exact_text() }
+  "{@number(share.mul(fraction.ratio(100, 1)), rounding)}%"
+}
+
+// The sign is the true one, so a small loss is -0.00 and only no change at all has none.
+pub fn Style.change(self, difference: Fraction) -> Text {
+  direction = difference.compare(fraction.zero())
+  sign = if direction > 0 { "+" } else if direction < 0 { "-" } else { "" }
+  size = Fraction(difference.numerator.abs(), difference.denominator)
+  "{sign}{@percent(size).replace("%", " pt")}"
+}
+
+pub fn Style.amount(self, amount: Amount?) -> Text {
+  match amount {
+    some(:finite(value)) => @number(value)
+    some(:endless) => "endless"
+    none => "-"
+  }
+}
+
+// The percentages add up to exactly 100.
+pub fn Style.shares(self, shares: Shares) -> List<Text> {
+  :rounded(places) =
+    self else return List.filled_by(shares.parts.size, at => shares.get(at).exact_text())
+  apportion(shares, power_of_ten(places + 2)).map(units => "{with_point(units, places)}%")
+}
+
+// Divides a whole number of units by the shares. Each is rounded down, and the units that are left
+// go to the largest remainders.
+fn apportion(shares: Shares, total: Integer) -> List<Integer> {
+  claim result.size == shares.parts.size
+  claim result.sum(units => units.value()) == total.value()
+
+  // Each is less than one unit from its exact share.
+  claim every at, units in result {
+    error = shares.parts[at].value() * total.value() - units.value() * shares.whole.value()
+    -shares.whole.value() < error < shares.whole.value()
+  }
+
+  spec whole = shares.whole.value()
+  var units = List<Integer>(), remainders = List<Integer>(), left = total
+  for done, part in shares.parts {
+    invariant units.size == done and remainders.size == done
+    invariant left.value() == total.value() - units.sum(count => count.value())
+    invariant remainders.sum(rest => rest.value()) + (total.value() - left.value()) * whole
+      == shares.parts[..done].sum(earlier => earlier.value()) * total.value()
+    invariant every at in 0..done {
+      units[at].value() * whole + remainders[at].value() == shares.parts[at].value() * total.value()
+        and 0 <= remainders[at].value() < whole
+    }
+
+    division = part.mul(total).div_rem_floor(shares.whole) else panic("the whole isn't zero")
+    left = left.sub(division.quotient)
+    units.push(division.quotient)
+    remainders.push(division.remainder)
+  }
+
+  // The remainders make up exactly the units that are left.
+  prove 0 <= remainders.sum(rest => rest.value()) == left.value() * whole
+
+  while fraction.is_positive(left) {
+    invariant units.size == shares.parts.size and remainders.size == units.size
+    invariant 0 <= left.value() == total.value() - units.sum(count => count.value())
+    invariant remainders.sum(rest => rest.value()) == left.value() * whole
+    invariant every at in 0..units.size {
+      units[at].value() * whole + remainders[at].value() == shares.parts[at].value() * total.value()
+        and -whole < remainders[at].value() < whole
+    }
+
+    largest = find_largest(remainders)
+    units[largest] = units[largest].add_int(1)
+    remainders[largest] = remainders[largest].sub(shares.whole)
+    left = left.sub_int(1)
+  }
+
+  units
+}
+
+// A tie goes to the first.
+fn find_largest(numbers: [Integer]) -> Size {
+  require not numbers.is_empty()
+  claim result < numbers.size
+  claim every number in numbers { number.value() <= numbers[result].value() }
+
+  var largest = 0
+  for at, number in numbers {
+    if number.compare(numbers[largest]) > 0 { largest = at }
+  }
+
+  largest
+}
+
+fn power_of_ten(exponent: Size) -> Integer { Integer.from_int(10).pow(exponent) }
+
+fn with_point(units: Integer, places: Size) -> Text {
+  digits = units.magnitude.decimal().pad_start(places + 1, '0')
+  sign = if units.negative { "-" } else { "" }
+  point = digits.size - places
+  if places == 0 { "{sign}{digits}" } else { "{sign}{digits[..point]}.{digits[point..]}" }
+}

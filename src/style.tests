@@ -1,0 +1,32 @@
+import ./fraction { ratio }
+import ./notation
+import ./outlook { Outlook }
+
+const usual: Style = :rounded(2)
+
+expect usual.number(ratio(1, 8)) == "0.13"
+expect usual.number(ratio(-1, 20)) == "-0.05"
+expect Style.rounded(0).number(ratio(2469, 2)) == "1235"
+expect usual.percent(ratio(1, 3)) == "33.33%"
+expect usual.percent(ratio(1, 3), :ceiling) == "33.34%"
+expect Style.exact.percent(ratio(2, 6)) == "1/3"
+
+expect usual.change(ratio(1, 80)) == "+1.25 pt"
+expect usual.change(ratio(-1, 1_000_000)) == "-0.00 pt"
+expect usual.change(ratio(0, 1)) == "0.00 pt"
+expect Style.exact.change(ratio(-1, 80)) == "-1/80"
+
+fn shown(style: Style, won: Int, lost: Int, stuck: Int) -> List<Text> {
+  text = "outcome Won\noutcome Lost\nA -> Won: {won}\nA -> Lost: {lost}\nA -> B: {stuck}"
+  style.shares(Outlook.from_stage(notation.parse(text), 2).shares)
+}
+
+expect shown(usual, 1, 1, 1) == ["33.34%", "33.33%", "33.33%"]
+expect shown(usual, 1, 2, 0) == ["33.33%", "66.67%", "0.00%"]
+expect shown(:rounded(0), 1, 1, 4) == ["17%", "17%", "66%"]
+expect shown(:exact, 1, 1, 4) == ["1/6", "1/6", "2/3"]
+
+test "the printed percentages add up to 100" (won: u32, lost: u32, stuck: u32) {
+  printed = shown(usual, won, lost, stuck).map(cell => cell.trim_suffix("%").replace(".", ""))
+  expect printed.sum(digits => digits.to_int() else panic("it's a number")) == 100_00
+}
