@@ -1,0 +1,71 @@
+// Lays out the answers as text.
+import unicode
+import ./funnel { Funnel }
+import ./outlook { Outlook }
+import ./stuck
+import ./style { Style }
+
+// Every report begins with these, since they affect all of its figures.
+pub fn warnings(funnel: Funnel) -> Text {
+  snags = stuck.find_snags(funnel)
+  var text = ""
+  for stage in snags.dead_ends {
+    text.add("Warning: {funnel.name(stage)} has no recorded exits, so its leads count as stuck.\n")
+  }
+
+  for trap in snags.traps {
+    names = trap.map(stage => "{funnel.name(stage)}").join(", ")
+    text.add("Warning: leads circle forever in {names}, so they count as stuck.\n")
+  }
+
+  if text.is_empty() { text } else { text + "\n" }
+}
+
+// Shows what becomes of a lead from each stage, and then the visits of one from `start`.
+pub fn solution(funnel: Funnel, start: Size, goal: Size, style: Style) -> Text {
+  stages = List.filled_by(funnel.places.size - funnel.outcome_count, at => {
+    Size(funnel.outcome_count + at)
+  })
+
+  outlooks = outlook.outlooks(funnel, stages)
+  var header: List<Text> = ["From"]
+  header.extend(funnel.places[..funnel.outcome_count].map(outcome => outcome.name))
+  header.extend(["(stuck)", "Visits", "Cost", "Cost per {funnel.name(goal)}"])
+
+  var rows: List<List<Text>> = [header]
+  for at, found in outlooks {
+    var row: List<Text> = [funnel.name(stages[at])]
+    row.extend(style.shares(found.shares))
+    row.push(style.amount(found.visits(funnel)))
+    row.push(style.amount(found.cost(funnel)))
+    row.push(style.amount(found.cost_per(funnel, goal)))
+    rows.push(row)
+  }
+
+  "Where a lead ends up, and its average visits and cost on the way:\n\n{table(rows)}\n"
+    + "The average lead that starts at {funnel.name(start)}:\n\n"
+    + visits_table(funnel, outlooks[start - funnel.outcome_count], style)
+}
+
+// An outcome is listed only if it has a cost, so that the costs here make up the lead's total.
+fn visits_table(funnel: Funnel, found: Outlook, style: Style) -> Text {
+  var rows: List<List<Text>> = [["At", "Visits", "Cost per visit", "Cost"]]
+  for at, place in funnel.places {
+    if funnel.is_outcome(at) and place.cost.is_zero() { continue }
+    rows.push([
+      place.name,
+      style.amount(found.visits_to(at)),
+      style.number(place.cost),
+      style.amount(found.cost_at(funnel, at)),
+    ])
+  }
+
+  table(rows)
+}
+
+// The first column has names, and the rest have figures.
+fn table(rows: [List<Text>]) -> Text {
+  alignments =
+    List<unicode.Align>.filled_by(rows[0].size, at => if at == 0 { :left } else { :right })
+  unicode.format_table(rows, alignments)
+}
