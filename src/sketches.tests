@@ -32,6 +32,20 @@ pub fn Sketch.rates(self) -> List<List<F64>> {
   })
 }
 
+// Returns the chances after one of them is set, and the stage's others are scaled to fill the rest.
+pub fn Sketch.rates_with(self, from: Int, to: Int, rate: F64) -> List<List<F64>> {
+  var rates = @rates()
+  rates[from][to] = 0.0
+  var others = 0.0
+  for other in rates[from] { others += other }
+  for edit other in rates[from] {
+    if other > 0.0 { other *= (1.0 - rate) / others }
+  }
+
+  rates[from][to] = rate
+  rates
+}
+
 // Returns how often a lead is at each place, in its first 2^doublings moves.
 pub fn arrivals_within(rates: [List<F64>], start: Int, doublings: Int) -> List<F64> {
   var arrivals = List.filled_by(6, place => if place == start { 1.0 } else { 0.0 })
