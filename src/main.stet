@@ -2,8 +2,11 @@
 import cli
 import io
 import system
+import ./fixes { Goal }
+import ./fraction
 import ./funnel { Funnel }
 import ./notation
+import ./percent { Percent }
 import ./report
 import ./style { Style }
 
@@ -26,6 +29,13 @@ Options is cli.Cli {
 
 type Command =
   | solve(file: cli.FileOrDash)  // show each stage's eventual outcomes, visits and cost
+  | steps(file: cli.FileOrDash, StepsOptions)  // rank the steps by the value of raising each rate
+
+data StepsOptions {
+  by: Percent?,  // how many points to add to each rate (default: 1%)
+}
+
+StepsOptions is cli.Cli { by as "--by PERCENT" }
 
 // The ways that a run can fail. Each one holds the message for the user.
 type Failure = bad_funnel(Text) | bad_request(Text) | write_failed(Text)
@@ -59,13 +69,20 @@ fn find_outcome(funnel: Funnel, name: Str) -> Size {
 }
 
 fn run(options: Options) {
-  :solve(file) = options.command
+  (:solve(file) | :steps(file, _)) = options.command
   funnel = read_funnel(file)
   start = if options.from is some(name) { find_stage(funnel, name) } else { funnel.outcome_count }
-  goal = if options.outcome is some(name) { find_outcome(funnel, name) } else { 0 }
+  outcome = if options.outcome is some(name) { find_outcome(funnel, name) } else { 0 }
+  goal = Goal { start, outcome }
   style: Style = if options.exact { :exact } else { :rounded(options.places) }
 
-  answer = report.solution(funnel, start, goal, style)
+  answer = match options.command {
+    :solve(_) => report.solution(funnel, goal, style)
+    :steps(_, steps) => {
+      report.steps(funnel, goal, steps.by?.share else fraction.ratio(1, 100), style)
+    }
+  }
+
   io.with_stdout(print => print(report.warnings(funnel) + answer)) catch e {
     fail Failure.write_failed("the output is incomplete: {e.text()}")
   }

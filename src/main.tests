@@ -96,6 +96,24 @@ test "solve flags dead ends and traps" with scenarios {
   })
 }
 
+test "steps ranks the value of raising each rate" with scenarios {
+  with_tool(() => {
+    expect run_command("steps looping --by 25%") == printed("""
+      Today, 33.33% of leads from Lead end in Won, at a cost of 72.00 each.
+      If one rate changes by +25.00 pt, best first:
+
+      Step            Rate  Raised     Won       Gain  Cost per Won  Won at 0%  Won at 100%
+      Lead -> Demo  50.00%  75.00%  60.00%  +26.67 pt         68.00      0.00%      100.00%
+      Demo -> Won   50.00%  75.00%  42.86%   +9.52 pt         48.00      0.00%       50.00%
+      Demo -> Lead  50.00%  75.00%  20.00%  -13.33 pt        144.00     50.00%        0.00%
+      Lead -> Lost  50.00%  75.00%  14.29%  -19.05 pt         84.00    100.00%        0.00%
+      """)
+    expect run_command("steps looping") == run_command("steps looping --by 1%")
+    expect run_command("steps looping --by 0.5").exit_code == 2
+    expect run_command("steps snagged").stdout.starts_with("Warning: Legal has no recorded exits")
+  })
+}
+
 test "a bad funnel exits with 1, and a bad request with 2" with scenarios {
   with_tool(() => {
     write_file("latin1", [u8(0xe9)])

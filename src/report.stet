@@ -1,6 +1,8 @@
 // Lays out the answers as text.
 import unicode
-import ./funnel { Funnel }
+import ./fixes { Goal, Score }
+import ./fraction { Fraction }
+import ./funnel { Funnel, Step }
 import ./outlook { Outlook }
 import ./stuck
 import ./style { Style }
@@ -21,8 +23,8 @@ pub fn warnings(funnel: Funnel) -> Text {
   if text.is_empty() { text } else { text + "\n" }
 }
 
-// Shows what becomes of a lead from each stage, and then the visits of one from `start`.
-pub fn solution(funnel: Funnel, start: Size, goal: Size, style: Style) -> Text {
+// Shows what becomes of a lead from each stage, and then the visits of one from the goal's start.
+pub fn solution(funnel: Funnel, goal: Goal, style: Style) -> Text {
   stages = List.filled_by(funnel.places.size - funnel.outcome_count, at => {
     Size(funnel.outcome_count + at)
   })
@@ -30,7 +32,7 @@ pub fn solution(funnel: Funnel, start: Size, goal: Size, style: Style) -> Text {
   outlooks = outlook.outlooks(funnel, stages)
   var header: List<Text> = ["From"]
   header.extend(funnel.places[..funnel.outcome_count].map(outcome => outcome.name))
-  header.extend(["(stuck)", "Visits", "Cost", "Cost per {funnel.name(goal)}"])
+  header.extend(["(stuck)", "Visits", "Cost", "Cost per {funnel.name(goal.outcome)}"])
 
   var rows: List<List<Text>> = [header]
   for at, found in outlooks {
@@ -38,13 +40,13 @@ pub fn solution(funnel: Funnel, start: Size, goal: Size, style: Style) -> Text {
     row.extend(style.shares(found.shares))
     row.push(style.amount(found.visits(funnel)))
     row.push(style.amount(found.cost(funnel)))
-    row.push(style.amount(found.cost_per(funnel, goal)))
+    row.push(style.amount(found.cost_per(funnel, goal.outcome)))
     rows.push(row)
   }
 
   "Where a lead ends up, and its average visits and cost on the way:\n\n{table(rows)}\n"
-    + "The average lead that starts at {funnel.name(start)}:\n\n"
-    + visits_table(funnel, outlooks[start - funnel.outcome_count], style)
+    + "The average lead that starts at {funnel.name(goal.start)}:\n\n"
+    + visits_table(funnel, outlooks[goal.start - funnel.outcome_count], style)
 }
 
 // An outcome is listed only if it has a cost, so that the costs here make up the lead's total.
@@ -61,6 +63,55 @@ fn visits_table(funnel: Funnel, found: Outlook, style: Style) -> Text {
   }
 
   table(rows)
+}
+
+// Shows what each step would be worth if its rate alone were higher by `rise`.
+pub fn steps(funnel: Funnel, goal: Goal, rise: Fraction, style: Style) -> Text {
+  today = fixes.score(funnel, goal)
+  wanted = funnel.name(goal.outcome)
+  var rows: List<List<Text>> = [
+    [
+      "Step",
+      "Rate",
+      "Raised",
+      wanted,
+      "Gain",
+      "Cost per {wanted}",
+      "{wanted} at 0%",
+      "{wanted} at 100%",
+    ],
+  ]
+
+  for fix in fixes.ranked(funnel, goal, rise) {
+    rows.push([
+      step_name(funnel, fix.step),
+      style.percent(fix.rate),
+      style.percent(fix.raised_rate),
+      style.percent(fix.raised.share),
+      style.change(fix.raised.share.sub(today.share)),
+      style.amount(fix.raised.unit_cost),
+      style.percent(fix.share_if_never),
+      style.percent(fix.share_if_always),
+    ])
+  }
+
+  "Today, {describe(funnel, goal, today, style)}.\n"
+    + "If one rate changes by {style.change(rise)}, best first:\n\n{table(rows)}"
+}
+
+fn describe(funnel: Funnel, goal: Goal, score: Score, style: Style) -> Text {
+  cost = match score.unit_cost {
+    some(:finite(cost)) => ", at a cost of {style.number(cost)} each"
+    some(:endless) => ", at an endless cost"
+    none => ""
+  }
+
+  "{style.percent(score.share)} of leads from {funnel.name(goal.start)} "
+    + "end in {funnel.name(goal.outcome)}{cost}"
+}
+
+fn step_name(funnel: Funnel, step: Step) -> Text {
+  "{funnel.name(step.from)} -> {funnel.name(step.to)}"
 }
 
 // The first column has names, and the rest have figures.
