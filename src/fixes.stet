@@ -18,8 +18,6 @@ pub fn score(funnel: Funnel, goal: Goal) -> Score {
 }
 
 pub fn score_at(funnel: Funnel, goal: Goal, step: Step, rate: Fraction) -> Score {
-  require rate.is_from_zero_to_one()
-
   score(rates.with_rate(funnel, step, rate), goal)
 }
 

@@ -31,6 +31,7 @@ pub spec fn ended_at(arrivals: [Integer], ends: [Bool], place: Int) -> Int {
 // Returns a journey for each of `starts`. `ends` has to flag every outcome and every stuck stage.
 pub fn journeys(funnel: Funnel, ends: [Bool], starts: [Size]) -> List<Journey> {
   require ends.size == funnel.places.size
+  claim result.size == starts.size
   claim every journey in result { journey.ends == ends }
 
   entering = starts.map(start => List.filled_by(ends.size, place => {

@@ -36,8 +36,18 @@ pub fn ratio(numerator: Int, denominator: Int) -> Fraction {
 }
 
 pub fn whole(number: Integer) -> Fraction { Fraction(number, Integer.from_int(1)) }
-pub fn zero() -> Fraction { ratio(0, 1) }
-pub fn one() -> Fraction { ratio(1, 1) }
+
+pub fn zero() -> Fraction {
+  claim result.top() == 0 and result.bottom() == 1
+
+  ratio(0, 1)
+}
+
+pub fn one() -> Fraction {
+  claim result.top() == 1 and result.bottom() == 1
+
+  ratio(1, 1)
+}
 
 // Reads digits with an optional decimal point, such as 12 or 0.75. There's no sign.
 pub fn parse_decimal(text: Str) -> Fraction? {

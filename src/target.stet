@@ -1,0 +1,80 @@
+// Solves for the rate that one step needs in order to meet a target.
+import ./fixes { Goal, Score, score, score_at }
+import ./fraction { Fraction }
+import ./funnel { Funnel, Step }
+
+pub type Verdict =
+  | already_met
+  | reachable(rate: Fraction, result: Score)
+  // The step is a trap's first way out, so all the rates above 0 give the same share.
+  | any_rise(share: Fraction)
+  | out_of_reach(Shortfall)
+
+// `needed` is the rate, below 0 or above 1, that the equations ask for, if there's one at all.
+pub data Shortfall { needed: Fraction?, best_rate: Fraction, best_share: Fraction }
+
+// Decides whether changing only this step's rate can bring the goal's share up to `target`.
+pub fn solve(funnel: Funnel, goal: Goal, step: Step, target: Fraction) -> Verdict {
+  claim (result is :already_met) == target.at_most(score(funnel, goal).share)
+
+  // A target is reachable only if the required rate lies between zero and one.
+  claim if result is :reachable(rate, _) { 0 <= rate.top() <= rate.bottom() }
+
+  // That rate meets the target exactly.
+  claim if result is :reachable(rate, _) {
+    reached = score_at(funnel, goal, step, rate).share
+    target.at_most(reached) and reached.at_most(target)
+  }
+
+  // Nobody is told to give up on a target that a rate of 0 or 1 would meet.
+  claim if result is :out_of_reach(_) {
+    not target.at_most(score_at(funnel, goal, step, fraction.zero()).share)
+      and not target.at_most(score_at(funnel, goal, step, fraction.one()).share)
+  }
+
+  if score(funnel, goal).share.compare(target) >= 0 { return :already_met }
+
+  curve = Curve {
+    at_zero: score_at(funnel, goal, step, fraction.zero()).share,
+    at_half: score_at(funnel, goal, step, fraction.ratio(1, 2)).share,
+    at_one: score_at(funnel, goal, step, fraction.one()).share,
+  }
+
+  if curve.at_half.compare(curve.at_one) == 0 and curve.at_one.compare(target) >= 0 {
+    return :any_rise(curve.at_one)
+  }
+
+  needed = curve.rate_for(target)
+  if needed is some(rate) and rate.is_from_zero_to_one() {
+    reached = score_at(funnel, goal, step, rate)
+    if reached.share.compare(target) != 0 { panic("the required rate meets the target") }
+    return :reachable(rate, reached)
+  }
+
+  if curve.at_zero.compare(target) >= 0 or curve.at_one.compare(target) >= 0 {
+    panic("a target with no rate from 0 to 1 is above both ends of the curve")
+  }
+
+  :out_of_reach(
+    if curve.at_one.compare(curve.at_zero) >= 0 {
+      Shortfall { needed, best_rate: fraction.one(), best_share: curve.at_one }
+    } else {
+      Shortfall { needed, best_rate: fraction.zero(), best_share: curve.at_zero }
+    }
+  )
+}
+
+// The goal's share at three rates of a step.
+//
+// Each visit to the step's stage settles the lead's fate or leads to another visit, with chances
+// that are linear in the rate r. So the share is (a + b r) / (c + d r). Such a curve only rises or
+// only falls, and three points fix it.
+data Curve { at_zero: Fraction, at_half: Fraction, at_one: Fraction }
+
+// The curve keeps cross-ratios, which gives r / (1 - r) = take_step / go_elsewhere. Returns none if
+// the curve levels off before the target.
+fn Curve.rate_for(self, target: Fraction) -> Fraction? {
+  take_step = target.sub(@at_zero).mul(@at_one.sub(@at_half))
+  go_elsewhere = @at_one.sub(target).mul(@at_half.sub(@at_zero))
+  take_step.over(take_step.add(go_elsewhere))?.in_lowest_terms()
+}
