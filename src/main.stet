@@ -4,7 +4,7 @@ import io
 import system
 import ./fixes { Goal }
 import ./fraction
-import ./funnel { Funnel }
+import ./funnel { Funnel, Step }
 import ./notation
 import ./percent { Percent }
 import ./report
@@ -30,12 +30,20 @@ Options is cli.Cli {
 type Command =
   | solve(file: cli.FileOrDash)  // show each stage's eventual outcomes, visits and cost
   | steps(file: cli.FileOrDash, StepsOptions)  // rank the steps by the value of raising each rate
+  | target(file: cli.FileOrDash, TargetOptions)  // find the rate that one step needs for a target
 
 data StepsOptions {
   by: Percent?,  // how many points to add to each rate (default: 1%)
 }
 
 StepsOptions is cli.Cli { by as "--by PERCENT" }
+
+data TargetOptions {
+  step: Text,      // the step to change, in quotes, as in "Demo -> Won"
+  share: Percent,  // the share of leads that should end in the outcome, as in 12%
+}
+
+TargetOptions is cli.Cli { step as "--step STEP", share as "--share PERCENT" }
 
 // The ways that a run can fail. Each one holds the message for the user.
 type Failure = bad_funnel(Text) | bad_request(Text) | write_failed(Text)
@@ -68,8 +76,16 @@ fn find_outcome(funnel: Funnel, name: Str) -> Size {
   place
 }
 
+fn find_step(funnel: Funnel, text: Str) -> Step {
+  named = notation.parse_step(text) catch _ {
+    fail Failure.bad_request("--step takes two names and an arrow, in quotes: 'Demo -> Won'")
+  }
+
+  Step { from: find_stage(funnel, named.from), to: find_place(funnel, named.to) }
+}
+
 fn run(options: Options) {
-  (:solve(file) | :steps(file, _)) = options.command
+  (:solve(file) | :steps(file, _) | :target(file, _)) = options.command
   funnel = read_funnel(file)
   start = if options.from is some(name) { find_stage(funnel, name) } else { funnel.outcome_count }
   outcome = if options.outcome is some(name) { find_outcome(funnel, name) } else { 0 }
@@ -80,6 +96,9 @@ fn run(options: Options) {
     :solve(_) => report.solution(funnel, goal, style)
     :steps(_, steps) => {
       report.steps(funnel, goal, steps.by?.share else fraction.ratio(1, 100), style)
+    }
+    :target(_, target) => {
+      report.verdict(funnel, goal, find_step(funnel, target.step), target.share, style)
     }
   }
 

@@ -114,6 +114,67 @@ test "steps ranks the value of raising each rate" with scenarios {
   })
 }
 
+fn answered(verdict: Str) -> CommandResult {
+  printed("Today, 33.33% of leads from Lead end in Won, at a cost of 72.00 each.\n{verdict}")
+}
+
+test "target rounds a required rate so that it's enough" with scenarios {
+  with_tool(() => {
+    // The exact rates are 4/7, which is 57.143%, and 3/7, which is 42.857%.
+    expect run_command("target looping --step Lead->Demo --share 40%") == answered("""
+      The target of 40% is reachable.
+      Lead -> Demo has to rise from 50.00% to 57.15% (+7.15 pt).
+      Then 40.00% of leads from Lead end in Won, at a cost of 70.50 each.
+      """)
+    expect run_command("target looping --step Lead->Lost --share 40%") == answered("""
+      The target of 40% is reachable.
+      Lead -> Lost has to fall from 50.00% to 42.85% (-7.15 pt).
+      Then 40.00% of leads from Lead end in Won, at a cost of 70.50 each.
+      """)
+  })
+}
+
+test "target says when it's met, or out of reach" with scenarios {
+  with_tool(() => {
+    expect run_command("target looping --step Demo->Won --share 30%")
+      == answered("The target of 30% is already met.\nDemo -> Won can stay at 50.00%.")
+    expect run_command("target looping --step Demo->Won --share 50.0001%") == answered("""
+      The target of 50.0001% is not reachable by this step alone.
+      Demo -> Won would need a rate of 100.01%.
+      The best that it can give is 50.00%, at a rate of 100.00%.
+      """)
+    expect run_command("target looping --step Demo->Won --share 100%") == answered("""
+      The target of 100% is not reachable by this step alone.
+      No rate of Demo -> Won would meet it.
+      The best that it can give is 50.00%, at a rate of 100.00%.
+      """)
+  })
+}
+
+test "target can try a step that was never recorded" with scenarios {
+  with_tool(() => {
+    expect run_command("target snagged --step Pong->Won --share 60%") == printed("""
+      Warning: Legal has no recorded exits, so its leads count as stuck.
+      Warning: leads circle forever in Ping, Pong, so they count as stuck.
+
+      Today, 50.00% of leads from Lead end in Won, at a cost of 14.00 each.
+      The target of 60% is reachable.
+      Pong -> Won only has to rise above 0%, since it frees trapped leads. Any such rate gives 75.00%.
+      """)
+  })
+}
+
+test "target refuses a step or a share that makes no sense" with scenarios {
+  with_tool(() => {
+    expect run_command("target looping --step Demo- --share 1%")
+      == refused(2, "--step takes two names and an arrow, in quotes: 'Demo -> Won'")
+    expect run_command("target looping --step Won->Lead --share 1%")
+      == refused(2, "'Won' is an outcome, not a stage")
+    expect run_command("target looping --step Demo->Won --share 101%")
+      == refused(2, "--share must be a percentage from 0% to 100%, such as 12.5% (see --help)")
+  })
+}
+
 test "a bad funnel exits with 1, and a bad request with 2" with scenarios {
   with_tool(() => {
     write_file("latin1", [u8(0xe9)])

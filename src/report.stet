@@ -4,8 +4,11 @@ import ./fixes { Goal, Score }
 import ./fraction { Fraction }
 import ./funnel { Funnel, Step }
 import ./outlook { Outlook }
+import ./percent { Percent }
+import ./rates
 import ./stuck
 import ./style { Style }
+import ./target { Shortfall }
 
 // Every report begins with these, since they affect all of its figures.
 pub fn warnings(funnel: Funnel) -> Text {
@@ -97,6 +100,43 @@ pub fn steps(funnel: Funnel, goal: Goal, rise: Fraction, style: Style) -> Text {
 
   "Today, {describe(funnel, goal, today, style)}.\n"
     + "If one rate changes by {style.change(rise)}, best first:\n\n{table(rows)}"
+}
+
+// Says what one step's rate has to be for the goal's share to reach `wanted`.
+pub fn verdict(funnel: Funnel, goal: Goal, step: Step, wanted: Percent, style: Style) -> Text {
+  name = step_name(funnel, step)
+  rate = rates.rate_of(funnel, step)
+  answer = match target.solve(funnel, goal, step, wanted.share) {
+    :already_met => "already met.\n{name} can stay at {style.percent(rate)}."
+    :reachable(needed, reached) => "reachable.\n{name} has to {movement(rate, needed, style)}.\n"
+      + "Then {describe(funnel, goal, reached, style)}."
+    :any_rise(share) => "reachable.\n{name} only has to rise above 0%, since it frees trapped "
+      + "leads. Any such rate gives {style.percent(share)}."
+    :out_of_reach(short) => "not reachable by this step alone.\n{shortfall(name, short, style)}"
+  }
+
+  "Today, {describe(funnel, goal, fixes.score(funnel, goal), style)}.\n"
+    + "The target of {wanted} is {answer}\n"
+}
+
+// Rounds away from today's rate, so that the printed figures are enough to meet the target.
+fn movement(rate: Fraction, needed: Fraction, style: Style) -> Text {
+  is_rise = needed.compare(rate) > 0
+  rounding: Round = if is_rise { :ceiling } else { :floor }
+  "{if is_rise { "rise" } else { "fall" }} from {style.percent(rate)} "
+    + "to {style.percent(needed, rounding)} ({style.change(needed.sub(rate), :up)})"
+}
+
+// An impossible rate is rounded outward and the best share down, so that neither looks good enough.
+fn shortfall(name: Str, short: Shortfall, style: Style) -> Text {
+  reason = if short.needed is some(rate) {
+    "{name} would need a rate of {style.percent(rate, :up)}."
+  } else {
+    "No rate of {name} would meet it."
+  }
+
+  "{reason}\nThe best that it can give is {style.percent(short.best_share, :floor)}, "
+    + "at a rate of {style.percent(short.best_rate)}."
 }
 
 fn describe(funnel: Funnel, goal: Goal, score: Score, style: Style) -> Text {
