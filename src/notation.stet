@@ -12,7 +12,7 @@ import ./funnel { Funnel, Move, Place, Step }
 
 pub table Problem | message: Str {
   unknown_line    | "expected 'FROM -> TO: COUNT', 'cost STAGE: AMOUNT' or 'outcome NAME'"
-  bad_name        | "a name can't be blank, or have -> or a control character in it"
+  bad_name        | "a name can't be blank, begin with #, or have ->, : or a control character"
   bad_count       | "a count is a whole number in plain digits, such as 0 or 1200"
   bad_cost        | "a cost is a number with no sign or currency, such as 80 or 2.50"
   second_cost     | "this name already has a cost"
@@ -53,9 +53,12 @@ pub fn parse_step(text: Str) -> NamedStep {
   NamedStep { from: parse_name(from), to: parse_name(to) }
 }
 
+// With a colon allowed, a note after a count could pass for part of a name. With a # first, the
+// stage's own exits would be skipped as comments.
 fn parse_name(text: Str) -> Text {
   name = unicode.trim(text)
-  if name.is_empty() or name.contains("->") or name.chars.any(char => char.is_unsafe_to_print()) {
+  has_syntax = name.starts_with("#") or name.contains("->") or name.has(':')
+  if name.is_empty() or has_syntax or name.chars.any(char => char.is_unsafe_to_print()) {
     fail Problem.bad_name
   }
 

@@ -30,9 +30,9 @@ test "accepts a file from Windows" {
   expect moves_of("\u{feff}Outcome Won\r\nLead -> Won: 1\r\n") == ["Lead>Won=1"]
 }
 
-test "a name may have a keyword, a colon or a hash in it" {
-  expect moves_of("outcome Won\ncost review -> Call #2: late: 3\nCall #2: late -> Won: 0")
-    == ["cost review>Call #2: late=3", "Call #2: late>Won=0"]
+test "a name may have a keyword or a hash in it" {
+  expect moves_of("outcome Won\ncost review -> Call #2: 3\nCall #2 -> Won: 0")
+    == ["cost review>Call #2=3", "Call #2>Won=0"]
 }
 
 test "a bad line is refused, by its number" {
@@ -44,6 +44,8 @@ test "a bad line is refused, by its number" {
     ("-> Demo: 4", :bad_name),
     ("Lead -> Demo -> Won: 4", :bad_name),
     ("Le\u{1b}ad -> Demo: 4", :bad_name),
+    ("Lead -> Demo: 4 # week: 3", :bad_name),
+    ("Lead -> #1 call: 4", :bad_name),
     ("Lead -> Demo:", :bad_count),
     ("Lead -> Demo: -4", :bad_count),
     ("Lead -> Demo: 1.5", :bad_count),
