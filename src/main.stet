@@ -3,7 +3,6 @@ import cli
 import io
 import system
 import ./fixes { Goal }
-import ./fraction
 import ./funnel { Funnel, Step }
 import ./notation
 import ./percent { Percent }
@@ -94,9 +93,7 @@ fn run(options: Options) {
 
   answer = match options.command {
     :solve(_) => report.solution(funnel, goal, style)
-    :steps(_, steps) => {
-      report.steps(funnel, goal, steps.by?.share else fraction.ratio(1, 100), style)
-    }
+    :steps(_, steps) => report.steps(funnel, goal, steps.by else percent.one_point(), style)
     :target(_, target) => {
       report.verdict(funnel, goal, find_step(funnel, target.step), target.share, style)
     }

@@ -100,7 +100,7 @@ test "steps ranks the value of raising each rate" with scenarios {
   with_tool(() => {
     expect run_command("steps looping --by 25%") == printed("""
       Today, 33.33% of leads from Lead end in Won, at a cost of 72.00 each.
-      If one rate changes by +25.00 pt, best first:
+      With 25% added to one rate, best first:
 
       Step            Rate  Raised     Won       Gain  Cost per Won  Won at 0%  Won at 100%
       Lead -> Demo  50.00%  75.00%  60.00%  +26.67 pt         68.00      0.00%      100.00%
@@ -142,6 +142,10 @@ test "target says when it's met, or out of reach" with scenarios {
       The target of 50.0001% is not reachable by this step alone.
       Demo -> Won would need a rate of 100.01%.
       The best that it can give is 50.00%, at a rate of 100.00%.
+      """)
+    expect run_command("target looping --step Demo->Demo --share 40%") == answered("""
+      The target of 40% is not reachable by this step alone.
+      No rate of Demo -> Demo does better than today's.
       """)
     expect run_command("target looping --step Demo->Won --share 100%") == answered("""
       The target of 100% is not reachable by this step alone.

@@ -4,6 +4,8 @@ import ./fraction { Fraction }
 // `share` is a fraction of one.
 pub type Percent { pub readonly share: Fraction, written: Text }
 
+pub fn one_point() -> Percent { Percent { share: fraction.ratio(1, 100), written: "1%" } }
+
 // The sign is required, since 0.5 could mean a half or a half of one percent.
 pub Percent is Shown, FromText {
   misfit = "must be a percentage from 0% to 100%, such as 12.5%"

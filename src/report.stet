@@ -69,7 +69,7 @@ fn visits_table(funnel: Funnel, found: Outlook, style: Style) -> Text {
 }
 
 // Shows what each step would be worth if its rate alone were higher by `rise`.
-pub fn steps(funnel: Funnel, goal: Goal, rise: Fraction, style: Style) -> Text {
+pub fn steps(funnel: Funnel, goal: Goal, rise: Percent, style: Style) -> Text {
   today = fixes.score(funnel, goal)
   wanted = funnel.name(goal.outcome)
   var rows: List<List<Text>> = [
@@ -85,7 +85,7 @@ pub fn steps(funnel: Funnel, goal: Goal, rise: Fraction, style: Style) -> Text {
     ],
   ]
 
-  for fix in fixes.ranked(funnel, goal, rise) {
+  for fix in fixes.ranked(funnel, goal, rise.share) {
     rows.push([
       step_name(funnel, fix.step),
       style.percent(fix.rate),
@@ -99,24 +99,26 @@ pub fn steps(funnel: Funnel, goal: Goal, rise: Fraction, style: Style) -> Text {
   }
 
   "Today, {describe(funnel, goal, today, style)}.\n"
-    + "If one rate changes by {style.change(rise)}, best first:\n\n{table(rows)}"
+    + "With {rise} added to one rate, best first:\n\n{table(rows)}"
 }
 
 // Says what one step's rate has to be for the goal's share to reach `wanted`.
 pub fn verdict(funnel: Funnel, goal: Goal, step: Step, wanted: Percent, style: Style) -> Text {
   name = step_name(funnel, step)
   rate = rates.rate_of(funnel, step)
+  today = fixes.score(funnel, goal)
   answer = match target.solve(funnel, goal, step, wanted.share) {
     :already_met => "already met.\n{name} can stay at {style.percent(rate)}."
     :reachable(needed, reached) => "reachable.\n{name} has to {movement(rate, needed, style)}.\n"
       + "Then {describe(funnel, goal, reached, style)}."
     :any_rise(share) => "reachable.\n{name} only has to rise above 0%, since it frees trapped "
       + "leads. Any such rate gives {style.percent(share)}."
+    :out_of_reach(short) if short.best_share.compare(today.share) == 0 =>
+      "not reachable by this step alone.\nNo rate of {name} does better than today's."
     :out_of_reach(short) => "not reachable by this step alone.\n{shortfall(name, short, style)}"
   }
 
-  "Today, {describe(funnel, goal, fixes.score(funnel, goal), style)}.\n"
-    + "The target of {wanted} is {answer}\n"
+  "Today, {describe(funnel, goal, today, style)}.\n" + "The target of {wanted} is {answer}\n"
 }
 
 // Rounds away from today's rate, so that the printed figures are enough to meet the target.
