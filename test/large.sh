@@ -1,0 +1,30 @@
+#!/bin/sh
+# Runs each command on a long funnel whose answers are known: the gambler's ruin. A lead at stage k
+# of 199 is as likely to move back as on, so k/200 of them are won, after k * (200 - k) visits.
+set -eu
+
+awk 'BEGIN {
+  print "outcome Won"
+  print "outcome Lost"
+  for (k = 1; k < 200; k++) {
+    printf "S%d -> %s: %d\n", k, (k == 199 ? "Won" : "S" (k + 1)), 1000 + k
+    printf "S%d -> %s: %d\n", k, (k == 1 ? "Lost" : "S" (k - 1)), 1000 + k
+    printf "cost S%d: 0.5\n", k
+  }
+}' > ruin
+
+expect_line() {
+  tr -s ' ' < out | grep -qF -- "$1" || { echo "expected '$1', but got:"; head out; exit 1; }
+}
+
+"$PROGRAM" solve ruin --exact > out
+expect_line 'S1 1/200 199/200 0 199 199/2 19900'
+expect_line 'S100 1/2 1/2 0 10000 5000 10000'
+
+# If the first step has the rate r, then r / (199 - 198 r) of the leads are won.
+"$PROGRAM" steps ruin --exact --by 25% > out
+expect_line 'S1 -> S2 1/2 3/4 3/202'
+test "$(grep -c -- '->' out)" = 398
+
+"$PROGRAM" target ruin --exact --step 'S1 -> S2' --share 50% > out
+expect_line 'has to rise from 1/2 to 199/200'
