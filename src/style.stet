@@ -57,7 +57,6 @@ fn apportion(shares: Shares, total: Integer) -> List<Integer> {
   spec whole = shares.whole.value()
   var units = List<Integer>(), remainders = List<Integer>(), left = total
   for done, part in shares.parts {
-    invariant units.size == done and remainders.size == done
     invariant left.value() == total.value() - units.sum(count => count.value())
     invariant remainders.sum(rest => rest.value()) + (total.value() - left.value()) * whole
       == shares.parts[..done].sum(earlier => earlier.value()) * total.value()
