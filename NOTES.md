@@ -21,3 +21,30 @@ SPEC.md doesn't settle these. Each says what the program does until the owner de
 5. If I bring a step to the rate that I'm told, I meet my target. If I'm told that it's out of
    reach, no rate of that step meets it.
 6. A line that the program can't understand is refused, and never skipped or guessed at.
+
+## Other rules that a user would notice
+- Names ignore case, and keep one spelling. They can't begin with #, or have `->`, `:` or a control
+  character in them.
+- A move that's listed twice is added up. A second cost or outcome for a name is refused, and so is
+  one for a name that's in no move, since that's probably a typo.
+- Counts are plain digits, and costs are decimals with no sign. A stage with no cost is free.
+- No move may leave an outcome. An outcome may have a cost, which is paid once.
+- A move with a count of 0 isn't a recorded exit, but `steps` ranks it. `target` also takes a step
+  that isn't listed, between names that are.
+- Starting at a stage is a visit to it, and so is each move from a stage to itself. Reaching an
+  outcome isn't counted in a lead's total of visits.
+- A stage with no recorded exits is visited and paid for once.
+- A loop with no way out is flagged too. If any leads reach it, their visits are "endless", and so
+  is their cost if any of its stages has one.
+- Warnings come first in every command's output, and don't change the exit code.
+- The cost per outcome is the cost of all leads divided among those that reach it, or "-" if none do.
+- In `steps`, a raised rate stops at 100%.
+- A target is met by any share that's at least as large. One that's already met needs no change.
+- If the step is a closed loop's first way out, every rate above 0% gives the same share. A target
+  up to that share is called reachable, by any rise.
+- A percentage on the command line needs its % sign. `--exact` wins over `--places`, which goes up
+  to 255.
+- `solve` rounds a row of shares by largest remainder, with ties to the first, so its last digit
+  can differ from another command's.
+- A required rate and its change are rounded away from today's rate, so that they're enough. An
+  impossible rate is rounded away from zero, and the best share down. The rest round half up.
