@@ -155,6 +155,29 @@ test "target says when it's met, or out of reach" with scenarios {
   })
 }
 
+test "steps and target take a start and an outcome" with scenarios {
+  with_tool(() => {
+    options = "--from Demo --outcome Lost --exact"
+    today = "Today, 1/3 of leads from Demo end in Lost, at a cost of 126 each."
+    expect run_command("steps looping --by 25% {options}") == printed("""
+      {today}
+      With 25% added to one rate, best first:
+
+      Step          Rate  Raised  Lost   Gain  Cost per Lost  Lost at 0%  Lost at 100%
+      Demo -> Lead   1/2     3/4   3/5  +4/15             86           0             1
+      Lead -> Lost   1/2     3/4   3/7  +2/21             84           0           1/2
+      Lead -> Demo   1/2     3/4   1/5  -2/15            252         1/2             0
+      Demo -> Won    1/2     3/4   1/7  -4/21            246           1             0
+      """)
+    expect run_command("target looping --step Demo->Won --share 60% {options}") == printed("""
+      {today}
+      The target of 60% is reachable.
+      Demo -> Won has to fall from 1/2 to 1/4 (-1/4).
+      Then 3/5 of leads from Demo end in Lost, at a cost of 86 each.
+      """)
+  })
+}
+
 test "target can try a step that was never recorded" with scenarios {
   with_tool(() => {
     expect run_command("target snagged --step Pong->Won --share 60%") == printed("""

@@ -81,6 +81,15 @@ pub fn Drawing.model(self) -> Model {
   }
 }
 
+// The stage's other rates are scaled to fill the rest. If it has none, those leads just vanish.
+pub fn Model.with_rate(self, from: Size, to: Size, rate: Fraction) -> Model {
+  var rates = copy @rates
+  rates[from][to] = fraction.zero()
+  rates[from] = scaled_to(rates[from], fraction.one().sub(rate))
+  rates[from][to] = rate
+  Model { ..self, rates }
+}
+
 // Keeps the proportions of the parts. If they're all 0, they stay so.
 fn scaled_to(parts: [Fraction], wanted: Fraction) -> List<Fraction> {
   var total = fraction.zero()

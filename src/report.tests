@@ -1,5 +1,5 @@
 // These tests read what's printed for generated funnels, and compare it with the exact model.
-import ./model { Drawing, Pick, written }
+import ./model { Drawing, Model, Pick, written }
 
 // Returns the rows below the header that begins with this word, with one space between cells.
 fn rows_below(header: Str, text: Str) -> List<Text> {
@@ -55,5 +55,115 @@ test "a stage is flagged exactly if it has no exits or its leads return forever"
       == is_dead_end
     expect lines.any(line => line.contains("circle forever") and line.contains(name))
       == (plain.tour(place).arrivals[place] is :endless)
+  }
+}
+
+type Points = Int where 0 <= it <= 100
+
+fn percent_of(text: Str) -> Percent { Percent.read(text) else panic("{text} is from 0% to 100%") }
+
+fn Model.share_at(self, goal: Goal, step: Step, rate: Fraction) -> Fraction {
+  @with_rate(step.from, step.to, rate).tour(goal.start).share(goal.outcome)
+}
+
+test "steps has the model's figures, best first, with ties in the file's order" (
+  drawing: Drawing,
+  start: Pick,
+  wanted: Pick,
+  points: Points,
+) {
+  goal = Goal { start: drawing.stage(start), outcome: drawing.outcome(wanted) }
+  plain = drawing.model()
+  today = plain.tour(goal.start).share(goal.outcome)
+  var listed = List<Step>()
+  for (from, to, _) in drawing.listed_moves() { listed.push_unique(Step { from, to }) }
+
+  var rows = List<Text>(), shares = List<Fraction>()
+  for step in listed {
+    rate = plain.rates[step.from][step.to]
+    var raised = rate.add(fraction.ratio(points, 100))
+    if not raised.is_from_zero_to_one() { raised = fraction.one() }
+    tour = plain.with_rate(step.from, step.to, raised).tour(goal.start)
+    share = tour.share(goal.outcome)
+    cells = [
+      rate.exact_text(),
+      raised.exact_text(),
+      share.exact_text(),
+      (if share.compare(today) > 0 { "+" } else { "" }) + share.sub(today).exact_text(),
+      written(tour.cost_per(goal.outcome)),
+      plain.share_at(goal, step, fraction.zero()).exact_text(),
+      plain.share_at(goal, step, fraction.one()).exact_text(),
+    ]
+
+    rank = shares.count(earlier => earlier.compare(share) >= 0)
+    rows.insert(rank, "{drawing.name(step.from)} -> {drawing.name(step.to)} {cells.join(" ")}")
+    shares.push(share)
+  }
+
+  expect rows_below("Step", steps(drawing.funnel(), goal, percent_of("{points}%"), :exact)) == rows
+}
+
+// Returns the percentage that's printed right after the first `phrase`.
+fn percent_after(phrase: Str, text: Str) -> Fraction {
+  (_, some(rest)) = text.cut_text(phrase) else panic("it says {phrase}")
+  percent_of("{rest.cut('%').0}%").share
+}
+
+type Places = Int where 0 <= it <= 3
+
+// Checks what `target` prints against the model, as a user who followed the advice would.
+fn expect_sound_advice(drawing: Drawing, goal: Goal, step: Step, aim: Percent, places: Places) {
+  text = verdict(drawing.funnel(), goal, step, aim, :rounded(places))
+  plain = drawing.model()
+  rate = plain.rates[step.from][step.to]
+  is_met = plain.tour(goal.start).share(goal.outcome).compare(aim.share) >= 0
+  expect text.contains("is already met") == is_met
+  if is_met { return }
+
+  tiny = fraction.ratio(1, Int.max_value())
+  above_zero: List<Fraction> = [
+    tiny,
+    fraction.ratio(1, 3),
+    fraction.one().sub(tiny),
+    fraction.one(),
+  ]
+  if text.contains("is not reachable") {
+    for tried in above_zero + [fraction.zero()] {
+      expect plain.share_at(goal, step, tried).compare(aim.share) < 0
+    }
+  } else if text.contains("only has to rise above 0%") {
+    expect rate.is_zero()
+    for tried in above_zero {
+      expect plain.share_at(goal, step, tried).compare(aim.share) >= 0
+    }
+  } else {
+    told = percent_after("% to ", text)
+    expect plain.share_at(goal, step, told).compare(aim.share) >= 0
+    expect text.contains(if told.compare(rate) > 0 { "has to rise" } else { "has to fall" })
+
+    // It asks for no more than it has to: one less in the last digit isn't enough.
+    digit = fraction.ratio(1, 100 * 10.pow(places))
+    is_rise = told.compare(rate) > 0
+    nearer = if is_rise { told.sub(digit) } else { told.add(digit) }
+    expect plain.share_at(goal, step, nearer).compare(aim.share) < 0
+  }
+}
+
+// Few drawn targets would be in a step's range, so each of these is next to what some rate gives.
+test "the printed advice meets a target for any outcome" (
+  drawing: Drawing,
+  start: Pick,
+  wanted: Pick,
+  from: Pick,
+  points: Points,
+  places: Places,
+  rounding: Round,
+) {
+  goal = Goal { start: drawing.stage(start), outcome: drawing.outcome(wanted) }
+  for to in 0..drawing.size() {
+    step = Step { from: drawing.stage(from), to }
+    near = drawing.model().share_at(goal, step, fraction.ratio(points, 100))
+    aim = percent_of(Style.rounded(4).percent(near, rounding))
+    expect_sound_advice(drawing, goal, step, aim, places)
   }
 }
