@@ -35,7 +35,11 @@ pub fn ratio(numerator: Int, denominator: Int) -> Fraction {
   Fraction(Integer.from_int(numerator), Integer.from_int(denominator))
 }
 
-pub fn whole(number: Integer) -> Fraction { Fraction(number, Integer.from_int(1)) }
+pub fn whole(number: Integer) -> Fraction {
+  claim result.top() == number.value() and result.bottom() == 1
+
+  Fraction(number, Integer.from_int(1))
+}
 
 pub fn zero() -> Fraction {
   claim result.top() == 0 and result.bottom() == 1

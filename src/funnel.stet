@@ -17,6 +17,26 @@ pub data Funnel { places: List<Place>, outcome_count: Size, moves: List<Move> }
       outcome_count <= move.step.from < places.size and move.step.to < places.size
     }
 
+// For claims: how often one move was made, and how often a lead left a place by any move.
+pub spec fn Funnel.count(self, from: Int, to: Int) -> Int { count_among(@moves, from, to) }
+pub spec fn Funnel.exits(self, from: Int) -> Int { exits_among(@moves, from) }
+
+pub spec fn count_among(moves: [Move], from: Int, to: Int) -> Int {
+  claim result >= 0
+
+  moves.sum(move => if move.step.from == from and move.step.to == to {
+    move.count.value()
+  } else {
+    0
+  })
+}
+
+pub spec fn exits_among(moves: [Move], from: Int) -> Int {
+  claim result >= 0
+
+  moves.sum(move => if move.step.from == from { move.count.value() } else { 0 })
+}
+
 pub fn Funnel.name(self, place: Size) -> Str { @places[place].name }
 
 pub fn Funnel.is_outcome(self, place: Size) -> Bool { place < @outcome_count }
