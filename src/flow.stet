@@ -7,6 +7,7 @@ import big { Integer }
 import ./fraction
 import ./funnel { Funnel, Move }
 import ./linear
+import ./proofs/sums { only_term }
 
 // What happens to `leads` leads who all start at one place. That number is chosen so that every
 // count here is whole. A lead who comes back to a place arrives again.
@@ -14,6 +15,7 @@ pub type Journey {
   pub readonly leads: Integer,
   pub readonly arrivals: List<Integer>,
   pub readonly ends: List<Bool>,
+  pub readonly scales: ProofOnly<List<Integer>>,  // see `equations`
 }
   claim @leads.value() > 0 and @ends.size == @arrivals.size
   claim every count in @arrivals { count.value() >= 0 }
@@ -28,11 +30,23 @@ pub spec fn ended_at(arrivals: [Integer], ends: [Bool], place: Int) -> Int {
   }
 }
 
+// These are the flow equations of this funnel, for leads who start at `start`.
+pub spec fn Journey.solves(self, funnel: Funnel, start: Int) -> Bool {
+  0 <= start < funnel.places.size
+    and @arrivals.size == funnel.places.size
+    and @scales.size == funnel.places.size
+    and every place, count in @arrivals {
+      starting = if place == start { @leads.value() } else { 0 }
+      count.value() == starting + moving_in(funnel.moves, @scales, place)
+        and moving_out(funnel.moves, @scales, place) == if @ends[place] { 0 } else { count.value() }
+    }
+}
+
 // Returns a journey for each of `starts`. `ends` has to flag every outcome and every stuck stage.
 pub fn journeys(funnel: Funnel, ends: [Bool], starts: [Size]) -> List<Journey> {
   require ends.size == funnel.places.size
   claim result.size == starts.size
-  claim every journey in result { journey.ends == ends }
+  claim every at, journey in result { journey.ends == ends and journey.solves(funnel, starts[at]) }
 
   entering = starts.map(start => List.filled_by(ends.size, place => {
     Integer.from_int(if place == start and not ends[place] { 1 } else { 0 })
@@ -69,15 +83,15 @@ fn equations(funnel: Funnel, ends: [Bool]) -> List<List<Integer>> {
   rows
 }
 
-spec fn carried(move: Move, scales: [Integer]) -> Int {
+pub spec fn carried(move: Move, scales: [Integer]) -> Int {
   if move.step.from < scales.size { scales[move.step.from].value() * move.count.value() } else { 0 }
 }
 
-spec fn moving_in(moves: [Move], scales: [Integer], place: Int) -> Int {
+pub spec fn moving_in(moves: [Move], scales: [Integer], place: Int) -> Int {
   moves.sum(move => if move.step.to == place { carried(move, scales) } else { 0 })
 }
 
-spec fn moving_out(moves: [Move], scales: [Integer], place: Int) -> Int {
+pub spec fn moving_out(moves: [Move], scales: [Integer], place: Int) -> Int {
   moves.sum(move => if move.step.from == place { carried(move, scales) } else { 0 })
 }
 
@@ -86,11 +100,7 @@ spec fn moving_out(moves: [Move], scales: [Integer], place: Int) -> Int {
 fn check(funnel: Funnel, ends: [Bool], start: Size, leads: Integer, scales: [Integer]) -> Journey? {
   require ends.size == funnel.places.size, start < ends.size, scales.size == ends.size
   claim if result is some(journey) {
-    journey.ends == ends and journey.leads == leads and every place, count in journey.arrivals {
-      starting = if place == start { leads.value() } else { 0 }
-      count.value() == starting + moving_in(funnel.moves, scales, place)
-        and moving_out(funnel.moves, scales, place) == if ends[place] { 0 } else { count.value() }
-    }
+    journey.ends == ends and journey.leads == leads and journey.solves(funnel, start)
   }
 
   var arrivals = List.filled(ends.size, Integer.from_int(0))
@@ -119,7 +129,7 @@ fn check(funnel: Funnel, ends: [Bool], start: Size, leads: Integer, scales: [Int
   }
 
   proof no_lead_is_lost(funnel.moves, scales, arrivals, ends, start, leads.value())
-  Journey { leads, arrivals, ends }
+  Journey { leads, arrivals, ends, scales: proof_only(scales) }
 }
 
 // Each move takes as many leads out of one place as it brings into another.
@@ -157,11 +167,6 @@ proof fn moves_balance(moves: [Move], scales: [Integer], size: Int) {
     move => carried(move, scales),
     place => moving_out(moves, scales, place),
   )
-}
-
-proof fn only_term(size: Int, at: Int, amount: Int) {
-  claim range_list(0, size).sum(place => if at == place { amount } else { 0 })
-    == if 0 <= at < size { amount } else { 0 }
 }
 
 // Adding up the equations of all the places cancels every move, and leaves the start and the ends.
