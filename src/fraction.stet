@@ -15,6 +15,11 @@ pub spec fn Fraction.at_most(self, other: Fraction) -> Bool {
   @top() * other.bottom() <= other.top() * @bottom()
 }
 
+// Whether this has the value top / bottom, where `bottom` is positive.
+pub spec fn Fraction.equals(self, top: Int, bottom: Int) -> Bool {
+  @top() * bottom == top * @bottom()
+}
+
 pub fn is_positive(number: Integer) -> Bool {
   claim result == (number.value() > 0)
 
@@ -105,7 +110,11 @@ pub fn Fraction.compare(self, other: Fraction) -> Int {
   @numerator.mul(other.denominator).compare(other.numerator.mul(@denominator))
 }
 
-pub fn Fraction.is_zero(self) -> Bool { @numerator.is_zero() }
+pub fn Fraction.is_zero(self) -> Bool {
+  claim result == (@top() == 0)
+
+  @numerator.is_zero()
+}
 
 pub fn Fraction.is_from_zero_to_one(self) -> Bool {
   claim result == (0 <= @top() <= @bottom())
