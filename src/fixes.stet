@@ -10,14 +10,32 @@ import ./rates
 pub data Goal { start: Size, outcome: Size }
 
 // How a funnel does at the goal. `unit_cost` is for each lead that reaches the outcome.
-pub data Score { share: Fraction, unit_cost: Amount? }
+pub data Score { share: Fraction, unit_cost: Amount?, basis: ProofOnly<Outlook> }
+
+// The share is that of the goal's own start and outcome, in this funnel.
+pub spec fn Score.is_for(self, funnel: Funnel, goal: Goal) -> Bool {
+  goal.outcome < funnel.outcome_count
+    and @basis.describes(funnel, goal.start)
+    and @share.top() == @basis.journey.arrivals[goal.outcome].value()
+    and @share.bottom() == @basis.journey.leads.value()
+}
 
 pub fn score(funnel: Funnel, goal: Goal) -> Score {
+  require goal.outcome < funnel.outcome_count
+  claim result.is_for(funnel, goal)
+  claim result.unit_cost == result.basis.cost_per(funnel, goal.outcome)
+
   found = Outlook.from_stage(funnel, goal.start)
-  Score { share: found.shares.get(goal.outcome), unit_cost: found.cost_per(funnel, goal.outcome) }
+  Score {
+    share: found.shares.get(goal.outcome),
+    unit_cost: found.cost_per(funnel, goal.outcome),
+    basis: proof_only(found),
+  }
 }
 
 pub fn score_at(funnel: Funnel, goal: Goal, step: Step, rate: Fraction) -> Score {
+  claim result.is_for(rates.with_rate(funnel, step, rate), goal)
+
   score(rates.with_rate(funnel, step, rate), goal)
 }
 
@@ -33,12 +51,85 @@ pub data Fix {
 // Raises each step's rate in turn by `rise`, as far as 1. The best comes first, and ties stay in
 // the funnel's order.
 pub fn ranked(funnel: Funnel, goal: Goal, rise: Fraction) -> List<Fix> {
-  var fixes = cores.map(funnel.moves, move => try_raising(funnel, goal, move.step, rise))
-  fixes.sort_with((a, b) => a.raised.share.compare(b.raised.share) > 0)
+  claim if can_be_compared(result) { is_best_first(result) }
+
+  // There's a fix for every move and no other, with that move's own figures.
+  claim result.size == funnel.moves.size
+  claim every move in funnel.moves {
+    any fix in result { fix.step == move.step }
+  }
+
+  claim every fix in result { fix == try_raising(funnel, goal, fix.step, rise) }
+
+  var fixes = try_each(funnel, goal, rise)
+  sort_best_first(edit fixes)
   fixes
 }
 
+fn try_each(funnel: Funnel, goal: Goal, rise: Fraction) -> List<Fix> {
+  claim result.size == funnel.moves.size
+  claim every at, fix in result { fix.step == funnel.moves[at].step }
+  claim every at, fix in result {
+    fix == try_raising(funnel, goal, funnel.moves[at].step, rise)
+  }
+
+  cores.map(funnel.moves, move => try_raising(funnel, goal, move.step, rise))
+}
+
+// This only leaves out shares whose products would have too many digits to fit in memory.
+pub spec fn can_be_compared(fixes: [Fix]) -> Bool {
+  every a in fixes {
+    every b in fixes { is_better(a, b) returns _ }
+  }
+}
+
+pub spec fn is_best_first(fixes: [Fix]) -> Bool {
+  every later in 0..fixes.size {
+    every earlier in 0..later {
+      fixes[later].raised.share.at_most(fixes[earlier].raised.share)
+    }
+  }
+}
+
+fn sort_best_first(edit fixes: List<Fix>) {
+  claim is_permutation(fixes, old fixes)
+  claim if can_be_compared(old fixes) { is_best_first(fixes) }
+
+  prove every a in fixes {
+    every b in fixes {
+      every c in fixes {
+        if a.raised.share.at_most(b.raised.share) and b.raised.share.at_most(c.raised.share) {
+          a.raised.share.at_most(c.raised.share)
+        }
+      }
+    }
+  } by {
+    fraction.order_is_transitive(a.raised.share, b.raised.share, c.raised.share)
+  }
+
+  fixes.sort_with((a, b) => is_better(a, b))
+}
+
+fn is_better(a: Fix, b: Fix) -> Bool {
+  claim result == not a.raised.share.at_most(b.raised.share)
+
+  a.raised.share.compare(b.raised.share) > 0
+}
+
 fn try_raising(funnel: Funnel, goal: Goal, step: Step, rise: Fraction) -> Fix {
+  claim result.step == step and rates.is_rate_of(funnel, step, result.rate)
+
+  // The rate goes up by `rise`, or else to 1.
+  claim {
+    top = result.rate.top() * rise.bottom() + rise.top() * result.rate.bottom()
+    bottom = result.rate.bottom() * rise.bottom()
+    result.raised_rate.equals(min(top, bottom), bottom)
+  }
+
+  claim result.raised == score_at(funnel, goal, step, result.raised_rate)
+  claim result.share_if_never == score_at(funnel, goal, step, fraction.zero()).share
+  claim result.share_if_always == score_at(funnel, goal, step, fraction.one()).share
+
   rate = rates.rate_of(funnel, step)
   wanted = rate.add(rise)
   raised_rate = if wanted.compare(fraction.one()) > 0 { fraction.one() } else { wanted }

@@ -15,6 +15,10 @@ pub spec fn Fraction.at_most(self, other: Fraction) -> Bool {
   @top() * other.bottom() <= other.top() * @bottom()
 }
 
+pub proof fn order_is_transitive(a: Fraction, b: Fraction, c: Fraction) {
+  claim if a.at_most(b) and b.at_most(c) { a.at_most(c) }
+}
+
 // Whether this has the value top / bottom, where `bottom` is positive.
 pub spec fn Fraction.equals(self, top: Int, bottom: Int) -> Bool {
   @top() * bottom == top * @bottom()
