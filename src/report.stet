@@ -104,13 +104,21 @@ pub fn steps(funnel: Funnel, goal: Goal, rise: Percent, style: Style) -> Text {
 
 // Says what one step's rate has to be for the goal's share to reach `wanted`.
 pub fn verdict(funnel: Funnel, goal: Goal, step: Step, wanted: Percent, style: Style) -> Text {
+  // The rate that the user is told is from 0% to 100%, and is printed with no more rounding.
+  claim before movement(_, _, told, shown) {
+    0 <= told.top() <= told.bottom() and shown.can_print(told)
+  }
+
   name = step_name(funnel, step)
   rate = rates.rate_of(funnel, step)
   today = fixes.score(funnel, goal)
   answer = match target.solve(funnel, goal, step, wanted.share) {
     :already_met => "already met.\n{name} can stay at {style.percent(rate)}."
-    :reachable(needed, reached) => "reachable.\n{name} has to {movement(rate, needed, style)}.\n"
-      + "Then {describe(funnel, goal, reached, style)}."
+    :reachable(needed, reached) => {
+      told = rate_to_tell(rate, needed, style)
+      "reachable.\n{name} has to {movement(rate, needed, told, style)}.\n"
+        + "Then {describe(funnel, goal, reached, style)}."
+    }
     :any_rise(share) => "reachable.\n{name} only has to rise above 0%, since it frees trapped "
       + "leads. Any such rate gives {style.percent(share)}."
     :out_of_reach(short) if short.best_share.compare(today.share) == 0 =>
@@ -121,12 +129,19 @@ pub fn verdict(funnel: Funnel, goal: Goal, step: Step, wanted: Percent, style: S
   "Today, {describe(funnel, goal, today, style)}.\n" + "The target of {wanted} is {answer}\n"
 }
 
-// Rounds away from today's rate, so that the printed figures are enough to meet the target.
-fn movement(rate: Fraction, needed: Fraction, style: Style) -> Text {
-  is_rise = needed.compare(rate) > 0
-  rounding: Round = if is_rise { :ceiling } else { :floor }
-  "{if is_rise { "rise" } else { "fall" }} from {style.percent(rate)} "
-    + "to {style.percent(needed, rounding)} ({style.change(needed.sub(rate), :up)})"
+// Rounds away from today's rate, so that the printed rate is enough to meet the target.
+fn rate_to_tell(today: Fraction, needed: Fraction, style: Style) -> Fraction {
+  claim if needed.at_most(today) { result.at_most(needed) } else { needed.at_most(result) }
+  claim if 0 <= needed.top() <= needed.bottom() { 0 <= result.top() <= result.bottom() }
+  claim style.can_print(result)
+
+  style.as_printed(needed, if needed.compare(today) > 0 { :ceiling } else { :floor })
+}
+
+// The change is rounded up, so that it's enough too.
+fn movement(today: Fraction, needed: Fraction, told: Fraction, style: Style) -> Text {
+  "{if needed.compare(today) > 0 { "rise" } else { "fall" }} from {style.percent(today)} "
+    + "to {style.percent(told)} ({style.change(needed.sub(today), :up)})"
 }
 
 // An impossible rate is rounded outward and the best share down, so that neither looks good enough.

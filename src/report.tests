@@ -139,11 +139,18 @@ fn expect_sound_advice(drawing: Drawing, goal: Goal, step: Step, aim: Percent, p
   } else {
     told = percent_after("% to ", text)
     expect plain.share_at(goal, step, told).compare(aim.share) >= 0
-    expect text.contains(if told.compare(rate) > 0 { "has to rise" } else { "has to fall" })
+    is_rise = told.compare(rate) > 0
+    expect text.contains(if is_rise { "has to rise" } else { "has to fall" })
+
+    // Changing today's rate by the printed number of points is enough too.
+    points = percent_after(if is_rise { "(+" } else { "(-" }, text.replace(" pt", "%"))
+    changed = if is_rise { rate.add(points) } else { rate.sub(points) }
+    if changed.is_from_zero_to_one() {
+      expect plain.share_at(goal, step, changed).compare(aim.share) >= 0
+    }
 
     // It asks for no more than it has to: one less in the last digit isn't enough.
     digit = fraction.ratio(1, 100 * 10.pow(places))
-    is_rise = told.compare(rate) > 0
     nearer = if is_rise { told.sub(digit) } else { told.add(digit) }
     expect plain.share_at(goal, step, nearer).compare(aim.share) < 0
   }

@@ -15,8 +15,33 @@ pub fn Style.number(self, value: Fraction, rounding: Round = :half_up) -> Text {
 
 // An exact share is a fraction of one, and not of a hundred.
 pub fn Style.percent(self, share: Fraction, rounding: Round = :half_up) -> Text {
-  if self is :exact { return share.exact_text() }
-  "{@number(share.mul(fraction.ratio(100, 1)), rounding)}%"
+  printed = @as_printed(share, rounding)
+  :rounded(places) = self else return printed.exact_text()
+  "{with_point(printed.numerator, places)}%"
+}
+
+// Returns the share that `percent` writes. If it's rounded, its numerator has the digits.
+pub fn Style.as_printed(self, share: Fraction, rounding: Round) -> Fraction {
+  claim @can_print(result) and if @can_print(share) { result.equals(share.top(), share.bottom()) }
+  claim if rounding is :ceiling { share.at_most(result) }
+  claim if rounding is :floor { result.at_most(share) }
+  claim if 0 <= share.top() <= share.bottom() { 0 <= result.top() <= result.bottom() }
+
+  // It's off by less than one in its last digit.
+  claim -share.bottom()
+    < result.top() * share.bottom() - share.top() * result.bottom()
+    < share.bottom()
+
+  :rounded(places) = self else return share
+  whole = power_of_ten(places + 2)
+  units = share.numerator.mul(whole).div_rounded(share.denominator, rounding)
+    else panic("a denominator isn't zero")
+  Fraction(units, whole)
+}
+
+// The share is a whole number of units of the last digit, so it needs no rounding.
+pub spec fn Style.can_print(self, share: Fraction) -> Bool {
+  if self is :rounded(places) { share.bottom() == big.power(10, places + 2) } else { true }
 }
 
 // The sign is the true one, so a small loss is -0.00 and only no change at all has none.

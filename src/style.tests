@@ -1,6 +1,7 @@
 import ./fraction { ratio }
 import ./notation
 import ./outlook { Outlook }
+import ./percent { Percent }
 
 const usual: Style = :rounded(2)
 
@@ -29,4 +30,18 @@ expect shown(:exact, 1, 1, 4) == ["1/6", "1/6", "2/3"]
 test "the printed percentages add up to 100" (won: u32, lost: u32, stuck: u32) {
   printed = shown(usual, won, lost, stuck).map(cell => cell.trim_suffix("%").replace(".", ""))
   expect printed.sum(digits => digits.to_int() else panic("it's a number")) == 100_00
+}
+
+type Places = Int where 0 <= it <= 255
+
+test "a printed percentage reads back as the share that the claims are about" (
+  taken: u32,
+  others: u32,
+  places: Places,
+  rounding: Round,
+) {
+  share = ratio(taken, max(Int(taken) + others, 1))
+  style = Style.rounded(places)
+  read = Percent.read(style.percent(share, rounding)) else panic("it's from 0% to 100%")
+  expect read.share.compare(style.as_printed(share, rounding)) == 0
 }
