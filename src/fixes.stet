@@ -4,10 +4,16 @@ import cores
 import ./fraction { Fraction }
 import ./funnel { Funnel, Step }
 import ./outlook { Amount, Outlook }
+import ./proofs/flows { Question }
+import ./proofs/journeys
 import ./rates
 
 // What the user wants more of: leads from the stage `start` that end in `outcome`.
 pub data Goal { start: Size, outcome: Size }
+
+pub spec fn Goal.question(self, funnel: Funnel, step: Step) -> Question {
+  Question { funnel, step, start: @start, outcome: @outcome }
+}
 
 // How a funnel does at the goal. `unit_cost` is for each lead that reaches the outcome.
 pub data Score { share: Fraction, unit_cost: Amount?, basis: ProofOnly<Outlook> }
@@ -34,9 +40,20 @@ pub fn score(funnel: Funnel, goal: Goal) -> Score {
 }
 
 pub fn score_at(funnel: Funnel, goal: Goal, step: Step, rate: Fraction) -> Score {
+  require goal.start < funnel.places.size
   claim result.is_for(rates.with_rate(funnel, step, rate), goal)
+  claim goal.question(funnel, step).allows(rate, result.share)
 
-  score(rates.with_rate(funnel, step, rate), goal)
+  changed = rates.with_rate(funnel, step, rate)
+  scored = score(changed, goal)
+  proof journeys.change_is_allowed(
+    goal.question(funnel, step),
+    rate,
+    changed,
+    scored.basis,
+    scored.share,
+  )
+  scored
 }
 
 pub data Fix {

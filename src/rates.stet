@@ -44,6 +44,9 @@ pub fn with_rate(funnel: Funnel, step: Step, rate: Fraction) -> Funnel {
     }
   }
 
+  claim other_exits(result, step)
+    == max(other_exits(funnel, step), 1) * (rate.bottom() - rate.top())
+
   // Other stages are left alone, and no move leaves the added dead end.
   claim every from in 0..=funnel.places.size {
     every to in 0..=funnel.places.size {
