@@ -2,6 +2,7 @@
 import ./fixes { Goal, Score, score, score_at }
 import ./fraction { Fraction }
 import ./funnel { Funnel, Step }
+import ./proofs/shape { Point }
 
 pub type Verdict =
   | already_met
@@ -32,6 +33,17 @@ pub fn solve(funnel: Funnel, goal: Goal, step: Step, target: Fraction) -> Verdic
       and not target.at_most(score_at(funnel, goal, step, fraction.one()).share)
   }
 
+  // Nor would any rate between them, and none beats the share that's called the best.
+  claim if result is :out_of_reach(short) {
+    short.best_share == score_at(funnel, goal, step, short.best_rate).share
+      and not target.at_most(short.best_share)
+      and every rate: Fraction {
+        if score_at(funnel, goal, step, rate) returns tried {
+          tried.share.at_most(short.best_share) and not target.at_most(tried.share)
+        }
+      }
+  }
+
   if score(funnel, goal).share.compare(target) >= 0 { return :already_met }
 
   curve = Curve {
@@ -39,6 +51,10 @@ pub fn solve(funnel: Funnel, goal: Goal, step: Step, target: Fraction) -> Verdic
     at_half: score_at(funnel, goal, step, fraction.ratio(1, 2)).share,
     at_one: score_at(funnel, goal, step, fraction.one()).share,
   }
+
+  spec question = goal.question(funnel, step)
+  spec at_zero = Point { rate: fraction.zero(), share: curve.at_zero }
+  spec at_one = Point { rate: fraction.one(), share: curve.at_one }
 
   if curve.at_half.compare(curve.at_one) == 0 and curve.at_one.compare(target) >= 0 {
     return :any_rise(curve.at_one)
@@ -55,13 +71,14 @@ pub fn solve(funnel: Funnel, goal: Goal, step: Step, target: Fraction) -> Verdic
     panic("a target with no rate from 0 to 1 is above both ends of the curve")
   }
 
-  :out_of_reach(
-    if curve.at_one.compare(curve.at_zero) >= 0 {
-      Shortfall { needed, best_rate: fraction.one(), best_share: curve.at_one }
-    } else {
-      Shortfall { needed, best_rate: fraction.zero(), best_share: curve.at_zero }
-    }
-  )
+  short = if curve.at_one.compare(curve.at_zero) >= 0 {
+    Shortfall { needed, best_rate: fraction.one(), best_share: curve.at_one }
+  } else {
+    Shortfall { needed, best_rate: fraction.zero(), best_share: curve.at_zero }
+  }
+
+  proof shape.ends_are_best(question, at_zero, at_one, short.best_share, target)
+  :out_of_reach(short)
 }
 
 // The goal's share at three rates of a step.
