@@ -109,6 +109,11 @@ pub fn verdict(funnel: Funnel, goal: Goal, step: Step, wanted: Percent, style: S
     0 <= told.top() <= told.bottom() and shown.can_print(told)
   }
 
+  // Bringing the step to that rate meets the target.
+  claim before movement(_, _, told, _) {
+    if fixes.score_at(funnel, goal, step, told) returns tried { wanted.share.at_most(tried.share) }
+  }
+
   name = step_name(funnel, step)
   rate = rates.rate_of(funnel, step)
   today = fixes.score(funnel, goal)

@@ -2,7 +2,9 @@
 import ./fixes { Goal, Score, score, score_at }
 import ./fraction { Fraction }
 import ./funnel { Funnel, Step }
-import ./proofs/shape { Point }
+import ./proofs/journeys
+import ./proofs/shape { Point, is_past }
+import ./rates
 
 pub type Verdict =
   | already_met
@@ -27,6 +29,15 @@ pub fn solve(funnel: Funnel, goal: Goal, step: Step, target: Fraction) -> Verdic
     target.at_most(reached) and reached.at_most(target)
   }
 
+  // So does every rate that's further from today's in the same direction, as a rounded one is.
+  claim if result is :reachable(needed, _) {
+    every rate: Fraction {
+      if is_past(rate, needed, from: rates.rate_of(funnel, step)) {
+        if score_at(funnel, goal, step, rate) returns tried { target.at_most(tried.share) }
+      }
+    }
+  }
+
   // Nobody is told to give up on a target that a rate of 0 or 1 would meet.
   claim if result is :out_of_reach(_) {
     not target.at_most(score_at(funnel, goal, step, fraction.zero()).share)
@@ -44,7 +55,8 @@ pub fn solve(funnel: Funnel, goal: Goal, step: Step, target: Fraction) -> Verdic
       }
   }
 
-  if score(funnel, goal).share.compare(target) >= 0 { return :already_met }
+  today = score(funnel, goal)
+  if today.share.compare(target) >= 0 { return :already_met }
 
   curve = Curve {
     at_zero: score_at(funnel, goal, step, fraction.zero()).share,
@@ -53,6 +65,8 @@ pub fn solve(funnel: Funnel, goal: Goal, step: Step, target: Fraction) -> Verdic
   }
 
   spec question = goal.question(funnel, step)
+  spec now = Point { rate: rates.rate_of(funnel, step), share: today.share }
+  proof journeys.today_is_allowed(question, now.rate, today.basis, now.share)
   spec at_zero = Point { rate: fraction.zero(), share: curve.at_zero }
   spec at_one = Point { rate: fraction.one(), share: curve.at_one }
 
@@ -64,6 +78,7 @@ pub fn solve(funnel: Funnel, goal: Goal, step: Step, target: Fraction) -> Verdic
   if needed is some(rate) and rate.is_from_zero_to_one() {
     reached = score_at(funnel, goal, step, rate)
     if reached.share.compare(target) != 0 { panic("the required rate meets the target") }
+    proof shape.going_further_is_enough(question, now, Point { rate, share: reached.share }, target)
     return :reachable(rate, reached)
   }
 

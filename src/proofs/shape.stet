@@ -56,6 +56,38 @@ pub proof fn ends_are_best(
   }
 }
 
+// Going from `from` to `rate` gets at least as far as `needed`.
+pub spec fn is_past(rate: Fraction, needed: Fraction, from: Fraction) -> Bool {
+  if needed.at_most(from) { rate.at_most(needed) } else { needed.at_most(rate) }
+}
+
+// If today's rate misses a target and another meets it, then so do all the rates past that one.
+pub proof fn going_further_is_enough(
+  question: Question,
+  today: Point,
+  needed: Point,
+  target: Fraction,
+) {
+  require today.is_on(question), not target.at_most(today.share)
+  require needed.is_on(question), target.at_most(needed.share)
+  claim every rate: Fraction {
+    every share: Fraction {
+      if question.allows(rate, share) and is_past(rate, needed.rate, today.rate) {
+        target.at_most(share)
+      }
+    }
+  } by {
+    if needed.rate.at_most(today.rate) {
+      has_no_peak(question, Point { rate, share }, needed, today)
+    } else {
+      has_no_peak(question, today, needed, Point { rate, share })
+    }
+
+    fraction.order_is_transitive(target, needed.share, today.share)
+    fraction.order_is_transitive(target, needed.share, share)
+  }
+}
+
 pub spec data Point { rate: Fraction, share: Fraction }
 
 pub spec fn Point.is_on(self, question: Question) -> Bool { question.allows(@rate, @share) }
