@@ -15,6 +15,10 @@ pub spec fn Fraction.at_most(self, other: Fraction) -> Bool {
   @top() * other.bottom() <= other.top() * @bottom()
 }
 
+pub spec fn Fraction.is_same_as(self, other: Fraction) -> Bool {
+  @at_most(other) and other.at_most(self)
+}
+
 pub proof fn order_is_transitive(a: Fraction, b: Fraction, c: Fraction) {
   claim if a.at_most(b) and b.at_most(c) { a.at_most(c) }
 }

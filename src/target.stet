@@ -38,6 +38,15 @@ pub fn solve(funnel: Funnel, goal: Goal, step: Step, target: Fraction) -> Verdic
     }
   }
 
+  // If any rise will do, the rate is 0 today, and every rate above 0 gives a share that's enough.
+  claim if result is :any_rise(share) {
+    target.at_most(share) and rates.rate_of(funnel, step).top() == 0 and every rate: Fraction {
+      if rate.top() > 0 {
+        if score_at(funnel, goal, step, rate) returns tried { tried.share.is_same_as(share) }
+      }
+    }
+  }
+
   // Nobody is told to give up on a target that a rate of 0 or 1 would meet.
   claim if result is :out_of_reach(_) {
     not target.at_most(score_at(funnel, goal, step, fraction.zero()).share)
@@ -71,6 +80,12 @@ pub fn solve(funnel: Funnel, goal: Goal, step: Step, target: Fraction) -> Verdic
   spec at_one = Point { rate: fraction.one(), share: curve.at_one }
 
   if curve.at_half.compare(curve.at_one) == 0 and curve.at_one.compare(target) >= 0 {
+    proof shape.level_stays_level(
+      question,
+      Point { rate: fraction.ratio(1, 2), share: curve.at_half },
+      at_one,
+    )
+    proof fraction.order_is_transitive(target, curve.at_one, now.share)
     return :any_rise(curve.at_one)
   }
 

@@ -88,6 +88,41 @@ pub proof fn going_further_is_enough(
   }
 }
 
+// If a rate between 0 and 1 gives the same share as a rate of 1, then so does every rate above 0.
+pub proof fn level_stays_level(question: Question, inner: Point, highest: Point) {
+  require inner.is_on(question), 0 < inner.rate.top() < inner.rate.bottom()
+  require highest.is_on(question), highest.rate.top() == highest.rate.bottom()
+  require inner.share.is_same_as(highest.share)
+  claim every rate: Fraction {
+    every share: Fraction {
+      if question.allows(rate, share) and rate.top() > 0 { share.is_same_as(highest.share) }
+    }
+  } by {
+    other = Point { rate, share }
+    prove every a: Flow {
+      every b: Flow {
+        every c: Flow {
+          if other.is_given_by(question, a)
+              and inner.is_given_by(question, b)
+              and highest.is_given_by(question, c) {
+            share.is_same_as(highest.share)
+          }
+        }
+      }
+    } by {
+      leads = a.leads * b.leads * c.leads
+      tried = resized(question, other, a, b.leads, c.leads)
+      between = resized(question, inner, b, a.leads, c.leads)
+      always = resized(question, highest, c, a.leads, b.leads)
+      shares_follow_wins(inner.share, between.won, highest.share, always.won, leads)
+      shares_follow_wins(highest.share, always.won, inner.share, between.won, leads)
+      flows_stay_level(question, tried, rate, between, inner.rate, always, highest.rate)
+      shares_follow_wins(share, tried.won, highest.share, always.won, leads)
+      shares_follow_wins(highest.share, always.won, share, tried.won, leads)
+    }
+  }
+}
+
 pub spec data Point { rate: Fraction, share: Fraction }
 
 pub spec fn Point.is_on(self, question: Question) -> Bool { question.allows(@rate, @share) }
@@ -207,5 +242,48 @@ proof fn flows_have_no_peak(
     )
     scaling_keeps_order(middle.won, low.won, over)
     scaling_keeps_order(middle.won, high.won, under)
+  }
+}
+
+proof fn flows_stay_level(
+  question: Question,
+  tried: Flow,
+  rate: Fraction,
+  inner: Flow,
+  inner_rate: Fraction,
+  highest: Flow,
+  one: Fraction,
+) {
+  require tried.fits(question, rate), inner.fits(question, inner_rate), highest.fits(question, one)
+  require tried.leads == inner.leads, highest.leads == inner.leads
+  require rate.top() > 0, 0 < inner_rate.top() < inner_rate.bottom(), one.top() == one.bottom()
+  require inner.won == highest.won
+  claim tried.won == highest.won
+
+  a = Part { times: 0, flow: tried, rate }
+  b = Part { times: 0, flow: inner, rate: inner_rate }
+  c = Part { times: 0, flow: highest, rate: one }
+  if inner.passed == 0 {
+    // No lead gets to the stage, so its rate makes no difference.
+    prove inner.taken == 0
+    mix_wins_nothing(question, Part { ..a, times: 1 }, Part { ..b, times: -1 }, b)
+    mix_wins_nothing(question, Part { ..a, times: -1 }, Part { ..b, times: 1 }, b)
+  } else {
+    // In this mix, and in its opposite, the stage's other exits cancel out.
+    prove highest.passed == 0
+    rest = tried.passed - inner.passed
+    mix_wins_nothing(
+      question,
+      Part { ..a, times: inner.passed },
+      Part { ..b, times: -tried.passed },
+      Part { ..c, times: rest },
+    )
+    mix_wins_nothing(
+      question,
+      Part { ..a, times: -inner.passed },
+      Part { ..b, times: tried.passed },
+      Part { ..c, times: -rest },
+    )
+    scaling_keeps_order(tried.won, highest.won, inner.passed)
   }
 }
