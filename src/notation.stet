@@ -13,6 +13,8 @@ import ./funnel { Funnel, Move, Place, Step }
 pub table Problem | message: Str {
   unknown_line    | "expected 'FROM -> TO: COUNT', 'cost STAGE: AMOUNT' or 'outcome NAME'"
   bad_name        | "a name can't be blank, begin with #, or have ->, : or a control character"
+  odd_arrow       | "an arrow is written ->, with a space between it and any -, < or > in a name"
+  odd_line_break  | "this comment has a line break that isn't LF or CR LF, so it may hide a line"
   bad_count       | "a count is a whole number in plain digits, such as 0 or 1200"
   bad_cost        | "a cost is a number with no sign or currency, such as 80 or 2.50"
   second_cost     | "this name already has a cost"
@@ -39,6 +41,10 @@ pub fn parse(text: Str) -> Funnel {
   var entries = List<(Int, Entry)>()
   for index, raw in text.trim_prefix("\u{feff}").lines() {
     line = unicode.trim(raw)
+    if line.starts_with("#") and line.chars.any(char => is_line_break(char)) {
+      fail Mistake { line: index + 1, problem: :odd_line_break }
+    }
+
     if line.is_empty() or line.starts_with("#") { continue }
     entry = parse_entry(line) catch problem { fail Mistake { line: index + 1, problem } }
     entries.push((index + 1, entry))
@@ -47,9 +53,13 @@ pub fn parse(text: Str) -> Funnel {
   assemble(entries)
 }
 
-// Reads `FROM -> TO`.
+// An editor may start a new line at any of these.
+fn is_line_break(char: Char) -> Bool { char is '\n'..='\r' | '\u{85}' | '\u{2028}' | '\u{2029}' }
+
+// Reads `FROM -> TO`. If `A --> B` were allowed, it would make a new stage called "A -".
 pub fn parse_step(text: Str) -> NamedStep {
   (from, some(to)) = text.cut_text("->") else fail Problem.unknown_line
+  if from.ends_with("-") or from.ends_with("<") or to.starts_with(">") { fail Problem.odd_arrow }
   NamedStep { from: parse_name(from), to: parse_name(to) }
 }
 

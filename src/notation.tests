@@ -35,6 +35,10 @@ test "a name may have a keyword or a hash in it" {
     == ["cost review>Call #2=3", "Call #2>Won=0"]
 }
 
+test "a name may have part of an arrow at its edge, if a space sets it apart" {
+  expect moves_of("outcome >50 seats\nGrade A- -> >50 seats: 3") == ["Grade A->>50 seats=3"]
+}
+
 test "a bad line is refused, by its number" {
   cases: List<(Text, Problem)> = [
     ("Lead", :unknown_line),
@@ -46,6 +50,11 @@ test "a bad line is refused, by its number" {
     ("Le\u{1b}ad -> Demo: 4", :bad_name),
     ("Lead -> Demo: 4 # week: 3", :bad_name),
     ("Lead -> #1 call: 4", :bad_name),
+    ("Lead --> Demo: 4", :odd_arrow),
+    ("Lead <-> Demo: 4", :odd_arrow),
+    ("Lead ->> Demo: 4", :odd_arrow),
+    ("# Summer\rLead -> Demo: 4", :odd_line_break),
+    ("# Summer\u{2028}Lead -> Demo: 4", :odd_line_break),
     ("Lead -> Demo:", :bad_count),
     ("Lead -> Demo: -4", :bad_count),
     ("Lead -> Demo: 1.5", :bad_count),
