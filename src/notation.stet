@@ -38,6 +38,14 @@ pub data NamedStep { from: Text, to: Text }
 type Entry = move(NamedStep, Integer) | cost(Text, Fraction) | outcome(Text)
 
 pub fn parse(text: Str) -> Funnel {
+  // A funnel is accepted only if each line is blank, is a comment, or can be read.
+  claim if succeeds {
+    every raw in text.trim_prefix("\u{feff}").lines() {
+      line = unicode.trim(raw)
+      line.is_empty() or line.starts_with("#") or parse_entry(line) succeeds
+    }
+  }
+
   var entries = List<(Int, Entry)>()
   for index, raw in text.trim_prefix("\u{feff}").lines() {
     line = unicode.trim(raw)

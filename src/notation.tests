@@ -1,4 +1,6 @@
+import random
 import tasks
+import ./model { Drawing }
 
 const sample = "# Spring\nLead -> Demo: 40\ncost Demo: 2.50\n\nDemo -> Won: 7\noutcome Won\n"
 
@@ -74,6 +76,34 @@ test "a bad line is refused, by its number" {
 
 expect mistake_in(each("", "outcome Won")) == Mistake { line: none, problem: :no_moves }
 expect mistake_in("Lead -> Won: 1") == Mistake { line: none, problem: :no_outcomes }
+
+test "every line counts, in any order and among comments" (drawing: Drawing, seed: u64) {
+  var lines = drawing.text().lines().map(line => "{line}") + ["", " # A -> B: 1", "#"]
+  var rng = random.new(seed)
+  rng.shuffle(edit lines)
+  read = parse(lines.join("\n"))
+  expect read.places.size == drawing.size() and read.outcome_count == drawing.outcome_count
+
+  found =
+    List.filled_by(drawing.size(), place => read.find(drawing.name(place)) else panic("it's named"))
+  plain = drawing.model()
+  for from in 0..drawing.size() {
+    expect read.is_outcome(found[from]) == (from < drawing.outcome_count)
+    expect read.places[found[from]].cost.compare(plain.costs[from]) == 0
+    for to in 0..drawing.size() {
+      var left = Integer.from_int(0)
+      for (source, end, count) in drawing.listed_moves() {
+        if source == from and end == to { left = left.add(count) }
+      }
+
+      for move in read.moves {
+        if move.step == Step { from: found[from], to: found[to] } { left = left.sub(move.count) }
+      }
+
+      expect left.is_zero()
+    }
+  }
+}
 
 test "damaged input is read or refused" (position: u16, new_byte: u8?) {
   var input = copy sample.bytes
