@@ -155,6 +155,16 @@ test "target says when it's met, or out of reach" with scenarios {
   })
 }
 
+test "a rounded rate that would miss a target isn't given as the one to keep" with scenarios {
+  with_tool(() => {
+    third = "outcome Won\nA -> Won: 1\nA -> B: 2"
+    answer = run_command("target - --step A->Won --share 33.333%", input: third)
+    expect answer.stdout.ends_with(
+      "already met.\nA -> Won can stay at today's rate of about 33.33%.\n"
+    )
+  })
+}
+
 test "steps and target take a start and an outcome" with scenarios {
   with_tool(() => {
     options = "--from Demo --outcome Lost --exact"

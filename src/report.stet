@@ -118,7 +118,7 @@ pub fn verdict(funnel: Funnel, goal: Goal, step: Step, wanted: Percent, style: S
   rate = rates.rate_of(funnel, step)
   today = fixes.score(funnel, goal)
   answer = match target.solve(funnel, goal, step, wanted.share) {
-    :already_met => "already met.\n{name} can stay at {style.percent(rate)}."
+    :already_met => "already met.\n{name} can stay at {rate_to_keep(rate, style)}."
     :reachable(needed, reached) => {
       told = rate_to_tell(rate, needed, style)
       "reachable.\n{name} has to {movement(rate, needed, told, style)}.\n"
@@ -132,6 +132,12 @@ pub fn verdict(funnel: Funnel, goal: Goal, step: Step, wanted: Percent, style: S
   }
 
   "Today, {describe(funnel, goal, today, style)}.\n" + "The target of {wanted} is {answer}\n"
+}
+
+// It's today's rate that meets the target, and the rounded one may just miss it.
+fn rate_to_keep(today: Fraction, style: Style) -> Text {
+  is_exact = style.as_printed(today, :half_up).compare(today) == 0
+  if is_exact { style.percent(today) } else { "today's rate of about {style.percent(today)}" }
 }
 
 // Rounds away from today's rate, so that the printed rate is enough to meet the target.

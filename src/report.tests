@@ -118,7 +118,11 @@ fn expect_sound_advice(drawing: Drawing, goal: Goal, step: Step, aim: Percent, p
   rate = plain.rates[step.from][step.to]
   is_met = plain.tour(goal.start).share(goal.outcome).compare(aim.share) >= 0
   expect text.contains("is already met") == is_met
-  if is_met { return }
+  if is_met {
+    expect text.contains("today's rate of about")
+      or percent_after("stay at ", text).compare(rate) == 0
+    return
+  }
 
   tiny = fraction.ratio(1, Int.max_value())
   above_zero: List<Fraction> = [
