@@ -6,6 +6,7 @@ import ./funnel { Funnel, Step }
 import ./outlook { Amount, Outlook }
 import ./proofs/flows { Question }
 import ./proofs/journeys
+import ./proofs/shape { Point }
 import ./rates
 
 // What the user wants more of: leads from the stage `start` that end in `outcome`.
@@ -37,6 +38,25 @@ pub fn score(funnel: Funnel, goal: Goal) -> Score {
     unit_cost: found.cost_per(funnel, goal.outcome),
     basis: proof_only(found),
   }
+}
+
+// The flow equations allow only one share, however they're solved and wherever leads are stopped.
+pub proof fn share_is_unique(funnel: Funnel, goal: Goal, a: Score, b: Score) {
+  require goal.start >= funnel.outcome_count, a.is_for(funnel, goal), b.is_for(funnel, goal)
+
+  spec step = Step { from: goal.start, to: goal.start }
+
+  require rates.rate_of(funnel, step) returns _
+
+  claim a.share.is_same_as(b.share)
+
+  question = goal.question(funnel, step)
+  first = Point { rate: rates.rate_of(funnel, step), share: a.share }
+  second = Point { ..first, share: b.share }
+  journeys.today_is_allowed(question, first.rate, a.basis, a.share)
+  journeys.today_is_allowed(question, first.rate, b.basis, b.share)
+  shape.has_no_peak(question, first, second, first)
+  shape.has_no_peak(question, second, first, second)
 }
 
 pub fn score_at(funnel: Funnel, goal: Goal, step: Step, rate: Fraction) -> Score {
