@@ -55,8 +55,10 @@ pub proof fn share_is_unique(funnel: Funnel, goal: Goal, a: Score, b: Score) {
   second = Point { ..first, share: b.share }
   journeys.today_is_allowed(question, first.rate, a.basis, a.share)
   journeys.today_is_allowed(question, first.rate, b.basis, b.share)
+
+  // Each is at a rate that's neither below nor above the other's, so neither is larger.
   shape.has_no_peak(question, first, second, first)
-  shape.has_no_peak(question, second, first, second)
+  shape.has_no_peak(question, second, first, second)  // the other way around
 }
 
 pub fn score_at(funnel: Funnel, goal: Goal, step: Step, rate: Fraction) -> Score {
@@ -140,8 +142,6 @@ fn sort_best_first(edit fixes: List<Fix>) {
         }
       }
     }
-  } by {
-    fraction.order_is_transitive(a.raised.share, b.raised.share, c.raised.share)
   }
 
   fixes.sort_with((a, b) => is_better(a, b))

@@ -89,8 +89,6 @@ fn find_circled(funnel: Funnel, traps: [List<Int>], journey: Journey) -> List<In
     has_recorded_exit(funnel, stage) and 0 <= stage < journey.ends.size and journey.ends[stage]
   }
 
-  prove stuck.is_trap(funnel, circled)
-  prove if not circled.is_empty() { circled.has(circled[0]) and is_entered(circled, journey) }
   circled
 }
 

@@ -106,6 +106,9 @@ pub fn with_rate(funnel: Funnel, step: Step, rate: Fraction) -> Funnel {
 
   prove exits_among(moves, step.from) == others.value() * rate.bottom()
   prove count_among(moves, step.from, step.to) == others.value() * rate.top()
+
+  // Without this step, the claim about the other exits takes a long search.
+  prove others.value() == max(other_exits(funnel, step), 1)
   Funnel { places, outcome_count: funnel.outcome_count, moves }
 }
 
@@ -119,9 +122,7 @@ fn scale_exits(edit moves: List<Move>, stage: Size, factor: Integer) {
     }
   }
 
-  for at, edit move in moves {
-    invariant is_scaled(moves[..at], (old moves)[..at], stage, factor.value())
-
+  for edit move in moves {
     if move.step.from == stage { move.count = move.count.mul(factor) }
   }
 

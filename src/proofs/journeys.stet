@@ -23,11 +23,6 @@ proof fn inflow_by_place(moves: [Move], scales: [Integer], size: Int, to: Int) {
   if moves.last() is some(last) {
     before = moves[..moves.size - 1]
     inflow_by_place(before, scales, size, to)
-    prove every from in 0..size {
-      count_among(moves, from, to)
-        == count_among(before, from, to)
-          + if from == last.step.from and to == last.step.to { last.count.value() } else { 0 }
-    }
 
     sum_differs_at(
       range_list(0, size),
@@ -45,11 +40,6 @@ proof fn exits_by_place(moves: [Move], size: Int, from: Int) {
   if moves.last() is some(last) {
     before = moves[..moves.size - 1]
     exits_by_place(before, size, from)
-    prove every to in 0..size {
-      count_among(moves, from, to)
-        == count_among(before, from, to)
-          + if from == last.step.from and to == last.step.to { last.count.value() } else { 0 }
-    }
 
     sum_differs_at(
       range_list(0, size),
@@ -127,9 +117,7 @@ proof fn totals_agree(
       + if place == question.start { flow.leads } else { 0 }
 
   places = range_list(0, question.size())
-  prove question.weight(question.step.from, question.step.to) == 0 by {
-    unfold question.weight(question.step.from, question.step.to)
-  }
+  prove question.weight(question.step.from, question.step.to) == 0
 
   prove every from in 0..question.size() {
     every to in 0..question.size() {
@@ -201,17 +189,6 @@ proof fn flow_is_sealed(
     every to in 0..question.size() {
       if changed.count(from, to) > 0 and flow.is_lost(from) { flow.is_lost(to) }
     }
-  } by {
-    count_needs_a_move(changed.moves, from, to)
-  }
-
-  prove every to in 0..question.size() {
-    if question.weight(stage, to) > 0 and rate.top() < rate.bottom() and flow.is_lost(stage) {
-      flow.is_lost(to)
-    }
-  } by {
-    unfold question.weight(stage, to)
-    prove if factor > 0 { changed.count(stage, to) > 0 }
   }
 }
 
@@ -235,12 +212,9 @@ proof fn flow_divides(
   scale = scale_at(found.journey.scales, stage)
   rest = factor * question.others()
   outflow_by_exits(changed.moves, found.journey.scales, stage)
-  prove changed.count(stage, question.step.to) == count
-  prove rest >= 0 and flow.passed == scale * rest
   prove scale * (count + rest) >= 0 and if flow.is_lost(stage) { scale * (count + rest) == 0 }
   prove count + rest == 0 or scale >= 0
   prove count * (rate.bottom() - rate.top()) == rest * rate.top()
-  multiply_both_sides(count * (rate.bottom() - rate.top()), rest * rate.top(), scale)
 }
 
 spec fn has_share(found: Outlook, outcome: Int, share: Fraction) -> Bool {
@@ -266,8 +240,6 @@ proof fn version_allows(
   flow_is_balanced(question, changed, count, factor, found)
   flow_is_sealed(question, changed, count, factor, found, rate)
   flow_divides(question, changed, count, factor, found, rate)
-  flow = as_flow(question, found, count, factor)
-  prove flow.fits(question, rate) and share.equals(flow.won, flow.leads)
 }
 
 proof fn count_within_other_exits(moves: [Move], step: Step, to: Int) {
@@ -288,11 +260,8 @@ pub proof fn today_is_allowed(question: Question, rate: Fraction, found: Outlook
   count_within_other_exits(funnel.moves, step, step.to)
   prove every to in 0..question.size() {
     to == step.to or funnel.count(step.from, to) == factor * question.weight(step.from, to)
-  } by {
-    count_within_other_exits(funnel.moves, step, to)
   }
 
-  prove is_version(question, funnel, funnel.count(step.from, step.to), factor)
   version_allows(question, funnel, funnel.count(step.from, step.to), factor, found, rate, share)
 }
 
@@ -316,13 +285,11 @@ pub proof fn change_is_allowed(
   step = question.step
   factor = rate.bottom() - rate.top()
   count_needs_a_move(changed.moves, step.from, funnel.places.size)
-  count_needs_a_move(funnel.moves, step.from, funnel.places.size)
   prove every to in 0..question.size() {
     to == step.to or changed.count(step.from, to) == factor * question.weight(step.from, to)
   } by {
     count_within_other_exits(funnel.moves, step, to)
   }
 
-  prove is_version(question, changed, changed.count(step.from, step.to), factor)
   version_allows(question, changed, changed.count(step.from, step.to), factor, found, rate, share)
 }

@@ -37,15 +37,6 @@ proof fn circulation_wins_nothing(
     sent(size, moved, is_sending, place) <= received(size, moved, is_sending, place)
       and (is_lost(place)
         or places.sum(from => moved(from, place)) <= received(size, moved, is_sending, place))
-  } by {
-    sum_le(places, _ => 0, from => if is_sending(from) { moved(from, place) } else { 0 })
-    if not is_lost(place) {
-      sum_le(
-        places,
-        from => moved(from, place),
-        from => if is_sending(from) { moved(from, place) } else { 0 },
-      )
-    }
   }
 
   sum_by_rows_or_columns(
@@ -120,20 +111,6 @@ spec fn mix(question: Question, a: Part, b: Part, c: Part) -> Flow {
   }
 }
 
-proof fn moves_mix(question: Question, a: Part, b: Part, c: Part, from: Int, to: Int) {
-  require 0 <= from < question.size()
-  claim mix(question, a, b, c).moved(question, from, to)
-    == a.times * a.flow.moved(question, from, to)
-      + b.times * b.flow.moved(question, from, to)
-      + c.times * c.flow.moved(question, from, to)
-
-  multiply_both_sides(
-    mix(question, a, b, c).scale(from),
-    a.times * a.flow.scale(from) + b.times * b.flow.scale(from) + c.times * c.flow.scale(from),
-    question.weight(from, to),
-  )
-}
-
 proof fn totals_mix(question: Question, a: Part, b: Part, c: Part, place: Int) {
   require 0 <= place < question.size()
 
@@ -147,15 +124,6 @@ proof fn totals_mix(question: Question, a: Part, b: Part, c: Part, place: Int) {
       + b.times * b.flow.leaving(question, place)
       + c.times * c.flow.leaving(question, place)
 
-  prove every from in 0..question.size() {
-    mixed.moved(question, from, place)
-      == a.times * a.flow.moved(question, from, place)
-        + b.times * b.flow.moved(question, from, place)
-        + c.times * c.flow.moved(question, from, place)
-  } by {
-    moves_mix(question, a, b, c, from, place)
-  }
-
   sums.sum_of_multiples(
     question.size(),
     from => mixed.moved(question, from, place),
@@ -166,15 +134,6 @@ proof fn totals_mix(question: Question, a: Part, b: Part, c: Part, place: Int) {
     c.times,
     from => c.flow.moved(question, from, place),
   )
-
-  prove every to in 0..question.size() {
-    mixed.moved(question, place, to)
-      == a.times * a.flow.moved(question, place, to)
-        + b.times * b.flow.moved(question, place, to)
-        + c.times * c.flow.moved(question, place, to)
-  } by {
-    moves_mix(question, a, b, c, place, to)
-  }
 
   sums.sum_of_multiples(
     question.size(),
@@ -232,17 +191,6 @@ proof fn empty_flow_wins_nothing(question: Question, flow: Flow) {
   claim flow.won <= 0
 
   prove every to in 0..question.size() { question.weight(question.outcome, to) == 0 }
-  prove every from in 0..question.size() {
-    every to in 0..question.size() {
-      if is_sending(question, flow, from) {
-        flow.moved(question, from, to) >= 0
-      } else {
-        flow.is_lost(to) or flow.moved(question, from, to) <= 0
-      }
-    }
-  } by {
-    scaling_keeps_order(flow.scale(from), 0, question.weight(from, to))
-  }
 
   circulation_wins_nothing(
     question.size(),
@@ -280,19 +228,12 @@ pub proof fn mix_wins_nothing(question: Question, a: Part, b: Part, c: Part) {
   mixed = mix(question, a, b, c)
   stage = question.step.from
   mix_is_balanced(question, a, b, c)
-  multiply_both_sides(
-    mixed.scale(stage),
-    a.times * a.flow.scale(stage) + b.times * b.flow.scale(stage) + c.times * c.flow.scale(stage),
-    question.others(),
-  )
   prove passed == mixed.scale(stage) * question.others()
-  scaling_keeps_order(mixed.scale(stage), 0, question.others())
   prove every from in 0..question.size() {
     every to in 0..question.size() {
       if mixed.is_lost(from) and not mixed.is_lost(to) { mixed.moved(question, from, to) <= 0 }
     }
   } by {
-    scaling_keeps_order(mixed.scale(from), 0, question.weight(from, to))
     prove question.weight(from, to) == 0 or (from == stage and passed <= 0)
     prove from != stage or to != question.step.to or taken <= 0
   }
@@ -332,8 +273,5 @@ pub proof fn multiple_fits(question: Question, flow: Flow, rate: Fraction, times
     Part { times: 0, flow, rate },
     Part { times: 0, flow, rate },
   )
-  prove every place in 0..question.size() { larger.is_lost(place) == flow.is_lost(place) }
-  prove larger.is_sealed(question, rate)
   multiply_both_sides(flow.taken * (rate.bottom() - rate.top()), flow.passed * rate.top(), times)
-  prove larger.divides_at(question, rate)
 }

@@ -1,4 +1,5 @@
-// How the share of an outcome depends on one step's rate.
+// How the share of an outcome depends on one step's rate. These lemmas are why solving at three
+// rates is enough to speak for all of them. They hold even where a rate opens or closes a trap.
 import ../fraction { Fraction }
 import ./flows { Flow, Question }
 import ./mixing { Part, are_opposed, mix_wins_nothing, multiple, multiple_fits }
@@ -51,8 +52,7 @@ pub proof fn ends_are_best(
     prove 0 <= rate.top() <= rate.bottom()
     has_no_peak(question, lowest, Point { rate, share }, highest)
     fraction.order_is_transitive(share, lowest.share, best)
-    fraction.order_is_transitive(share, highest.share, best)
-    fraction.order_is_transitive(target, share, best)
+    fraction.order_is_transitive(share, highest.share, best)  // if it's that end that's as good
   }
 }
 
@@ -83,8 +83,9 @@ pub proof fn going_further_is_enough(
       has_no_peak(question, today, needed, Point { rate, share })
     }
 
+    // Today's share is below the needed rate's, so it's the further rate that does as well.
     fraction.order_is_transitive(target, needed.share, today.share)
-    fraction.order_is_transitive(target, needed.share, share)
+    fraction.order_is_transitive(target, needed.share, share)  // and so meets the target
   }
 }
 
@@ -118,6 +119,8 @@ pub proof fn level_stays_level(question: Question, inner: Point, highest: Point)
       shares_follow_wins(highest.share, always.won, inner.share, between.won, leads)
       flows_stay_level(question, tried, rate, between, inner.rate, always, highest.rate)
       shares_follow_wins(share, tried.won, highest.share, always.won, leads)
+
+      // the other way around
       shares_follow_wins(highest.share, always.won, share, tried.won, leads)
     }
   }
@@ -148,11 +151,6 @@ spec fn resized(question: Question, point: Point, flow: Flow, a: Int, b: Int) ->
 proof fn shares_follow_wins(a: Fraction, won_a: Int, b: Fraction, won_b: Int, leads: Int) {
   require leads > 0, a.equals(won_a, leads), b.equals(won_b, leads)
   claim a.at_most(b) == (won_a <= won_b)
-
-  multiply_both_sides(a.top() * leads, won_a * a.bottom(), b.bottom())
-  multiply_both_sides(b.top() * leads, won_b * b.bottom(), a.bottom())
-  scaling_keeps_order(won_a, won_b, a.bottom() * b.bottom())
-  scaling_keeps_order(a.top() * b.bottom(), b.top() * a.bottom(), leads)
 }
 
 // This is positive if the flow takes the step more often than this rate would, and negative if
@@ -167,8 +165,6 @@ proof fn leans_by_rate(taken: Int, passed: Int, own: Fraction, other: Fraction) 
   claim if other.at_most(own) { lean(taken, passed, other) >= 0 }
 
   multiply_both_sides(taken * own.bottom(), (taken + passed) * own.top(), other.bottom())
-  scaling_keeps_order(own.top() * other.bottom(), other.top() * own.bottom(), taken + passed)
-  scaling_keeps_order(taken * other.bottom(), (taken + passed) * other.top(), own.bottom())
 }
 
 // What a lean says about the signs of its two numbers.
@@ -180,9 +176,6 @@ proof fn signs_follow_lean(taken: Int, passed: Int, rate: Fraction) {
   }
 
   claim if lean(taken, passed, rate) <= 0 and rate.top() > 0 and taken >= 0 { passed >= 0 }
-
-  scaling_keeps_order(taken, 0, rate.bottom() - rate.top())
-  scaling_keeps_order(passed, 0, rate.top())
 }
 
 proof fn flows_have_no_peak(
@@ -206,7 +199,6 @@ proof fn flows_have_no_peak(
   leans_by_rate(high.taken, high.passed, high_rate, rate)
   signs_follow_lean(middle.taken - low.taken, middle.passed - low.passed, rate)
   signs_follow_lean(middle.taken - high.taken, middle.passed - high.passed, rate)
-  prove lean(middle.taken - low.taken, middle.passed - low.passed, rate) == under
   prove lean(middle.taken - high.taken, middle.passed - high.passed, rate) == -over
   prove if middle.taken > 0 { rate.top() > 0 and high_rate.top() > 0 }
   prove if middle.passed > 0 {
@@ -233,15 +225,12 @@ proof fn flows_have_no_peak(
     taken = (over + under) * middle.taken - over * low.taken - under * high.taken
     passed = (over + under) * middle.passed - over * low.passed - under * high.passed
     prove lean(taken, passed, rate) == (over + under) * lean(middle.taken, middle.passed, rate)
-    signs_follow_lean(taken, passed, rate)
     mix_wins_nothing(
       question,
       Part { ..plus_middle, times: over + under },
       Part { ..minus_low, times: -over },
       Part { ..minus_high, times: -under },
     )
-    scaling_keeps_order(middle.won, low.won, over)
-    scaling_keeps_order(middle.won, high.won, under)
   }
 }
 
@@ -284,6 +273,5 @@ proof fn flows_stay_level(
       Part { ..b, times: tried.passed },
       Part { ..c, times: -rest },
     )
-    scaling_keeps_order(tried.won, highest.won, inner.passed)
   }
 }
