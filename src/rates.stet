@@ -95,6 +95,10 @@ pub fn with_rate(funnel: Funnel, step: Step, rate: Fraction) -> Funnel {
   prove if other_exits(funnel, step) <= 0 { count_among(moves, step.from, funnel.places.size) == 1 }
   scale_exits(edit moves, step.from, rate.denominator.sub(rate.numerator))
   spec scaled = moves
+  prove if other_exits(funnel, step) <= 0 {
+    count_among(scaled, step.from, funnel.places.size) == rate.bottom() - rate.top()
+  }
+
   moves.push(Move { step, count: others.mul(rate.numerator) })
   prove every from in 0..=funnel.places.size {
     every to in 0..=funnel.places.size {
@@ -107,8 +111,12 @@ pub fn with_rate(funnel: Funnel, step: Step, rate: Fraction) -> Funnel {
   prove exits_among(moves, step.from) == others.value() * rate.bottom()
   prove count_among(moves, step.from, step.to) == others.value() * rate.top()
 
-  // Without this step, the claim about the other exits takes a long search.
+  // Without these steps, the claims about the other exits take a long search.
   prove others.value() == max(other_exits(funnel, step), 1)
+  prove if other_exits(funnel, step) <= 0 {
+    count_among(moves, step.from, funnel.places.size) == rate.bottom() - rate.top()
+  }
+
   Funnel { places, outcome_count: funnel.outcome_count, moves }
 }
 
