@@ -98,6 +98,10 @@ pub fn ranked(funnel: Funnel, goal: Goal, rise: Fraction) -> List<Fix> {
     any fix in result { fix.step == move.step }
   }
 
+  claim every fix in result {
+    any move in funnel.moves { fix.step == move.step }
+  }
+
   claim every fix in result { fix == try_raising(funnel, goal, fix.step, rise) }
 
   var fixes = try_each(funnel, goal, rise)
