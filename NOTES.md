@@ -25,6 +25,9 @@ SPEC.md doesn't settle these. Each says what the program does until the owner de
 ## Other rules that a user would notice
 - Names ignore case, and keep one spelling. They can't begin with #, or have `->`, `:` or a control
   character in them.
+- A `-`, `<` or `>` that touches an arrow is refused, as in `A --> B` or `A <-> B`. A name that
+  begins or ends with one needs a space there.
+- A comment with a line break in it other than LF or CR LF is refused, since it may hide a line.
 - A move that's listed twice is added up. A second cost or outcome for a name is refused, and so is
   one for a name that's in no move, since that's probably a typo.
 - Counts are plain digits, and costs are decimals with no sign. A stage with no cost is free.
@@ -40,11 +43,13 @@ SPEC.md doesn't settle these. Each says what the program does until the owner de
 - The cost per outcome is the cost of all leads divided among those that reach it, or "-" if none do.
 - In `steps`, a raised rate stops at 100%.
 - A target is met by any share that's at least as large. One that's already met needs no change.
+  If today's rate can't be printed exactly, the answer says "about", as the rounded one may miss.
 - If the step is a closed loop's first way out, every rate above 0% gives the same share. A target
   up to that share is called reachable, by any rise.
 - A percentage on the command line needs its % sign. `--exact` wins over `--places`, which goes up
   to 255.
 - `solve` rounds a row of shares by largest remainder, with ties to the first, so its last digit
   can differ from another command's.
-- A required rate and its change are rounded away from today's rate, so that they're enough. An
-  impossible rate is rounded away from zero, and the best share down. The rest round half up.
+- A required rate and its change are rounded away from today's rate, so that they're enough. Each
+  is rounded by itself, so they can disagree in the last digit, as in 66.67% to 100.00% (+33.34 pt).
+  An impossible rate is rounded away from zero, and the best share down. The rest round half up.

@@ -79,21 +79,48 @@ command, `steps`, takes about a second on four cores, and with 50 it takes 17. `
 seconds and 1.7 GB for a chain of 800.
 
 ## How sure the answers are
-**Checked on every run.** The program stops with an error if any of these fails:
-- The solver's arrivals at each stage and outcome satisfy the flow equations exactly, and none is
-  negative.
+**Checked on every run.** The solver and the formula for a required rate aren't proved. The program
+tests their answers, and stops with an error if any of these fails:
+- The arrivals at each stage and outcome satisfy the flow equations exactly, and none is negative.
 - Solving the funnel again at a target's required rate gives exactly the target.
 - A target that's called out of reach isn't met at a rate of 0% or of 100%.
 
-**Proved,** for every funnel:
-- If the arrivals pass the first check, a stage's shares of all outcomes, including being stuck
-  forever, add up to exactly one. The stuck share is added up, and isn't just what's left over.
-- The rounded shares add up to exactly 100%, and each is off by less than one in its last digit.
-- A stage is on the list of those to flag exactly if it has no recorded exits.
-- A required rate is only called reachable if it lies between zero and one.
+**Proved,** for every funnel, in each run that passes those checks and has enough memory. The proofs
+are about the figures, and stop where those are laid out as text.
+- *Shares.* A stage's shares come from this funnel's flow equations for leads who start at that
+  stage, and the equations allow no other share of an outcome. With the stuck share, which is added
+  up and isn't just what's left over, they come to exactly one. The rounded shares add up to exactly
+  100%, and each is off by less than one in its last digit.
+- *Stuck leads.* A stage is on the list of dead ends exactly if it has no recorded exits, and all of
+  its leads are in the stuck share. No recorded moves lead to an outcome from a stage that's counted
+  as stuck.
+- *Visits and cost.* Finite visits are the sum of the arrivals at the stages, and a finite cost is
+  the sum of each place's arrivals times its cost. The cost per outcome is that cost over the
+  outcome's share. Total visits are endless exactly if some leads reach a stuck stage that has exits.
+- *Changing a rate.* The step gets the rate that was asked for, the stage's other exits keep their
+  proportions, and the other stages, the outcomes and the costs are left alone.
+- *`steps`* has every move, best first. Each one's figures are those of the funnel with that rate
+  raised, as far as 100%.
+- *`target`* says "already met" exactly if today's share is enough.
+  - A required rate lies between zero and one. So does the rounded rate that you're told, and that
+    rate meets the target too.
+  - If any rate above 0% is said to do, today's is 0%, and every higher one gives the same share,
+    which meets the target.
+  - If a target is out of reach, no rate from 0% to 100% meets it, or beats the share that's called
+    the best.
+- *Reading.* A file is accepted only if every line is blank, is a comment, or has the form of a
+  move, a cost or an outcome.
+
+The proofs that compare one rate with another are in src/proofs/, starting from shape.stet.
 
 **Only tested:**
-- Against a model that moves leads one step at a time: finding loops with no way out, counting
-  stuck leads as stuck, visits and costs, changing a rate, that no rate between 0% and 100% meets a
-  target that's out of reach, and the answer that any rate above 0% will do.
-- By examples: reading the file, ranking the steps, and the printed text, including the warnings.
+- Against an exact model that adds up all paths, on funnels with up to three outcomes, four stages
+  and counts past 2^128, and in part against one that moves leads a step at a time:
+  - That the checks above pass, so that there's an answer at all.
+  - That every loop with no way out is found, which stages are in it, and so which single stages'
+    visits and which costs are endless.
+  - The printed warnings, tables and advice, including that each figure is in its own row and
+    column, the gains, the order of ties, and the change in points that a target needs.
+  - That each line of the file ends up in the funnel with its own names and number, in any order.
+- By examples: which lines are refused, the options and exit codes, the rate that an impossible
+  target would need, and the rounding and wording of the rest of the text.
