@@ -64,60 +64,48 @@ pub fn with_rate(funnel: Funnel, step: Step, rate: Fraction) -> Funnel {
       and result.count(step.from, funnel.places.size) == rate.bottom() - rate.top()
   }
 
-  var places = copy funnel.places, moves = funnel.moves.filter(move => move.step != step)
-  prove every from in 0..=funnel.places.size {
-    every to in 0..=funnel.places.size {
-      count_among(moves, from, to)
-        == if from == step.from and to == step.to { 0 } else { funnel.count(from, to) }
-    }
-  } by {
-    without_step(funnel.moves, step, from, to)
-  }
-
+  var places = copy funnel.places, moves = all_but(funnel.moves, step)
   var others = total_count(funnel, other => other.from == step.from and other != step)
+  prove others.value() == other_exits(funnel, step) and funnel.count(step.from, places.size) == 0
   if others.is_zero() {
     others = Integer.from_int(1)
-    moves.push(Move { step: Step { from: step.from, to: places.size }, count: others })
+    add_move(edit moves, Step { from: step.from, to: places.size }, others)
     places.push(Place { name: "(stuck)", cost: fraction.zero() })
   }
 
-  prove exits_among(moves, step.from) == others.value()
-    and count_among(moves, step.from, step.to) == 0
-  prove every from in 0..=funnel.places.size {
-    every to in 0..=funnel.places.size {
-      if from != step.from or (to != step.to and to < funnel.places.size) {
-        count_among(moves, from, to) == funnel.count(from, to)
-      }
-    }
-  }
-
-  prove funnel.count(step.from, funnel.places.size) == 0
-  prove if other_exits(funnel, step) <= 0 { count_among(moves, step.from, funnel.places.size) == 1 }
   scale_exits(edit moves, step.from, rate.denominator.sub(rate.numerator))
-  spec scaled = moves
-  prove if other_exits(funnel, step) <= 0 {
-    count_among(scaled, step.from, funnel.places.size) == rate.bottom() - rate.top()
-  }
-
-  moves.push(Move { step, count: others.mul(rate.numerator) })
-  prove every from in 0..=funnel.places.size {
-    every to in 0..=funnel.places.size {
-      if from != step.from or to != step.to {
-        count_among(moves, from, to) == count_among(scaled, from, to)
-      }
-    }
-  }
-
+  add_move(edit moves, step, others.mul(rate.numerator))
   prove exits_among(moves, step.from) == others.value() * rate.bottom()
   prove count_among(moves, step.from, step.to) == others.value() * rate.top()
+  Funnel { places, outcome_count: funnel.outcome_count, moves }
+}
 
-  // Without these steps, the claims about the other exits take a long search.
-  prove others.value() == max(other_exits(funnel, step), 1)
-  prove if other_exits(funnel, step) <= 0 {
-    count_among(moves, step.from, funnel.places.size) == rate.bottom() - rate.top()
+fn all_but(moves: [Move], step: Step) -> List<Move> {
+  claim exits_among(result, step.from)
+    == exits_among(moves, step.from) - count_among(moves, step.from, step.to)
+  claim every from: Int {
+    every to: Int {
+      count_among(result, from, to)
+        == if from == step.from and to == step.to { 0 } else { count_among(moves, from, to) }
+    }
+  } by {
+    without_step(moves, step, from, to)
   }
 
-  Funnel { places, outcome_count: funnel.outcome_count, moves }
+  moves.filter(move => move.step != step)
+}
+
+fn add_move(edit moves: List<Move>, step: Step, count: Integer) {
+  claim exits_among(moves, step.from) == exits_among(old moves, step.from) + count.value()
+  claim every from: Int {
+    every to: Int {
+      count_among(moves, from, to)
+        == count_among(old moves, from, to)
+          + if from == step.from and to == step.to { count.value() } else { 0 }
+    }
+  }
+
+  moves.push(Move { step, count })
 }
 
 fn scale_exits(edit moves: List<Move>, stage: Size, factor: Integer) {
