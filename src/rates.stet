@@ -88,8 +88,6 @@ fn all_but(moves: [Move], step: Step) -> List<Move> {
       count_among(result, from, to)
         == if from == step.from and to == step.to { 0 } else { count_among(moves, from, to) }
     }
-  } by {
-    without_step(moves, step, from, to)
   }
 
   moves.filter(move => move.step != step)

@@ -257,10 +257,6 @@ pub proof fn today_is_allowed(question: Question, rate: Fraction, found: Outlook
   funnel = question.funnel
   step = question.step
   factor = if other_exits(funnel, step) > 0 { 1 } else { 0 }
-  count_within_other_exits(funnel.moves, step, step.to)
-  prove every to in 0..question.size() {
-    to == step.to or funnel.count(step.from, to) == factor * question.weight(step.from, to)
-  }
 
   version_allows(question, funnel, funnel.count(step.from, step.to), factor, found, rate, share)
 }

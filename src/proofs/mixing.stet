@@ -234,7 +234,6 @@ pub proof fn mix_wins_nothing(question: Question, a: Part, b: Part, c: Part) {
       if mixed.is_lost(from) and not mixed.is_lost(to) { mixed.moved(question, from, to) <= 0 }
     }
   } by {
-    prove question.weight(from, to) == 0 or (from == stage and passed <= 0)
     prove from != stage or to != question.step.to or taken <= 0
   }
 

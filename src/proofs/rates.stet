@@ -1,10 +1,5 @@
-// What filtering and scaling a list of moves does to its counts.
+// What scaling one stage's exits does to the counts of a list of moves.
 part of rates
-
-proof fn without_step(moves: [Move], step: Step, from: Int, to: Int) {
-  claim count_among(moves.filter(move => move.step != step), from, to)
-    == if from == step.from and to == step.to { 0 } else { count_among(moves, from, to) }
-}
 
 spec fn is_scaled(after: [Move], before: [Move], stage: Int, factor: Int) -> Bool {
   after.size == before.size and every at, move in before {

@@ -118,10 +118,12 @@ pub proof fn level_stays_level(question: Question, inner: Point, highest: Point)
       shares_follow_wins(inner.share, between.won, highest.share, always.won, leads)
       shares_follow_wins(highest.share, always.won, inner.share, between.won, leads)
       flows_stay_level(question, tried, rate, between, inner.rate, always, highest.rate)
-      shares_follow_wins(share, tried.won, highest.share, always.won, leads)
 
       // the other way around
-      shares_follow_wins(highest.share, always.won, share, tried.won, leads)
+
+      // They win equally many leads, so neither share is larger.
+      shares_follow_wins(share, tried.won, highest.share, always.won, leads)
+      shares_follow_wins(highest.share, always.won, share, tried.won, leads)  // nor smaller
     }
   }
 }
