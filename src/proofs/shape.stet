@@ -119,8 +119,6 @@ pub proof fn level_stays_level(question: Question, inner: Point, highest: Point)
       shares_follow_wins(highest.share, always.won, inner.share, between.won, leads)
       flows_stay_level(question, tried, rate, between, inner.rate, always, highest.rate)
 
-      // the other way around
-
       // They win equally many leads, so neither share is larger.
       shares_follow_wins(share, tried.won, highest.share, always.won, leads)
       shares_follow_wins(highest.share, always.won, share, tried.won, leads)  // nor smaller
