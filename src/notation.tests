@@ -28,6 +28,13 @@ test "a repeated move is added up, whatever the case of its names" {
     == ["Été>Won=18446744073709551616"]
 }
 
+test "names that look the same are one stage" {
+  twin = each("\u{feff}Sales call", "Sales call\u{200b}", "Sales\u{a0}call", "Sales  call")
+  text = "outcome Won\nSales call -> Won: 1\n{twin} -> Lost: 9"
+  expect moves_of(text) == ["Sales call>Won=1", "Sales call>Lost=9"]
+  expect parse(text).find(twin) == 1
+}
+
 test "accepts a file from Windows" {
   expect moves_of("\u{feff}Outcome Won\r\nLead -> Won: 1\r\n") == ["Lead>Won=1"]
 }
