@@ -112,6 +112,55 @@ test "every line counts, in any order and among comments" (drawing: Drawing, see
   }
 }
 
+// Every invisible character, apart from the tags that tell one flag from another.
+fn invisible_chars() -> List<Char> {
+  bounds = unicode.property_ranges("Default_Ignorable_Code_Point") else panic("it's a property")
+  var chars = List<Char>()
+  for range in bounds.chunks(2) {
+    for code in range[0]..=range[1] {
+      if not 0xe0020 <= code <= 0xe007f { chars.push(Char.of(u32(code)) else panic("it's a Char")) }
+    }
+  }
+
+  chars
+}
+
+// Lists a funnel's figures without its names.
+fn figures_of(text: Str) -> List<Text> {
+  read = parse(text)
+  read.moves.map(move => "{move.step.from}>{move.step.to}={move.count}")
+    + read.places.map(place => place.cost.exact_text())
+}
+
+const wordy = """
+  outcome Closed won
+  # New lead -> Closed won: 5
+  New lead -> Sales call: 4
+  Sales call -> New lead: 3
+  Sales call -> Closed won: 2
+  cost Sales call: 10
+  """
+
+test "a character that can't be seen never changes the figures" (pick: u16) {
+  chars = invisible_chars()
+  for hidden in [chars[Int(pick) % chars.size], '\u{ad}', '\u{200b}', '\u{feff}'] {
+    for at in 0..=wordy.size {
+      figures = figures_of("{wordy[..at]}{hidden}{wordy[at..]}") catch _ { continue }
+      expect figures == figures_of(wordy)
+    }
+  }
+}
+
+test "the kind and number of spaces in a name never change the figures" {
+  space = each(" ", "\u{a0}", "\u{2003}", "\u{2009}", "\u{202f}", "\u{3000}")
+  gap = space + each("", " ", "\u{200b}", "\u{200b} ")
+  for at in 0..wordy.size {
+    if [" won", " lead", " call"].any(word => wordy[at..].starts_with(word)) {
+      expect figures_of("{wordy[..at]}{gap}{wordy[at + 1..]}") == figures_of(wordy)
+    }
+  }
+}
+
 test "damaged input is read or refused" (position: u16, new_byte: u8?) {
   var input = copy sample.bytes
   index = Int(position) % input.size
