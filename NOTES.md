@@ -23,8 +23,8 @@ SPEC.md doesn't settle these. Each says what the program does until the owner de
 6. A line that the program can't understand is refused, and never skipped or guessed at.
 
 ## Other rules that a user would notice
-- Names ignore case, and keep one spelling. They can't begin with #, or have `->`, `:` or a control
-  character in them.
+- Names ignore case, invisible characters and the kind and number of spaces between words, and keep
+  one spelling. They can't begin with #, or have `->`, `:` or a control character in them.
 - A `-`, `<` or `>` that touches an arrow is refused, as in `A --> B` or `A <-> B`. A name that
   begins or ends with one needs a space there.
 - A comment with a line break in it other than LF or CR LF is refused, since it may hide a line.

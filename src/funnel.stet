@@ -1,7 +1,7 @@
 // A funnel: its outcomes and stages, and the moves that were counted between them.
 import big { Integer }
-import unicode
 import ./fraction { Fraction }
+import ./spelling
 
 // An outcome or a stage. Its cost is paid on each arrival.
 pub data Place { name: Text, cost: Fraction }
@@ -41,8 +41,8 @@ pub fn Funnel.name(self, place: Size) -> Str { @places[place].name }
 
 pub fn Funnel.is_outcome(self, place: Size) -> Bool { place < @outcome_count }
 
-// Ignores case, and spaces around the name.
+// Ignores case, spacing and invisible characters.
 pub fn Funnel.find(self, name: Str) -> Size? {
-  key = unicode.name_key(name)
-  @places.find_where(place => unicode.name_key(place.name) == key)
+  key = spelling.key(name)
+  @places.find_where(place => spelling.key(place.name) == key)
 }

@@ -9,6 +9,7 @@ import system
 import unicode
 import ./fraction { Fraction }
 import ./funnel { Funnel, Move, Place, Step }
+import ./spelling
 
 pub table Problem | message: Str {
   unknown_line    | "expected 'FROM -> TO: COUNT', 'cost STAGE: AMOUNT' or 'outcome NAME'"
@@ -75,8 +76,9 @@ pub fn parse_step(text: Str) -> NamedStep {
 // stage's own exits would be skipped as comments.
 fn parse_name(text: Str) -> Text {
   name = unicode.trim(text)
-  has_syntax = name.starts_with("#") or name.contains("->") or name.has(':')
-  if name.is_empty() or has_syntax or name.chars.any(char => char.is_unsafe_to_print()) {
+  key = spelling.key(name)
+  has_syntax = key.starts_with("#") or key.contains("->") or key.has(':')
+  if key.is_empty() or has_syntax or name.chars.any(char => char.is_unsafe_to_print()) {
     fail Problem.bad_name
   }
 
@@ -106,12 +108,12 @@ fn parse_entry(line: Str) -> Entry {
 // The places that have been named so far. Each keeps its first spelling.
 type Roster { places: List<Place> = [], positions: Map<Text, Size> = Map() }
 
-fn Roster.find(self, name: Str) -> Size? { @positions.get(unicode.name_key(name)) }
+fn Roster.find(self, name: Str) -> Size? { @positions.get(spelling.key(name)) }
 
 fn Roster.find_or_add(edit self, name: Str) -> Size {
   if @find(name) is some(position) { return position }
   position = @places.size
-  @positions[unicode.name_key(name)] = position
+  @positions[spelling.key(name)] = position
   @places.push(Place { name, cost: fraction.zero() })
   position
 }

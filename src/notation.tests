@@ -59,6 +59,8 @@ test "a bad line is refused, by its number" {
     ("Le\u{1b}ad -> Demo: 4", :bad_name),
     ("Lead -> Demo: 4 # week: 3", :bad_name),
     ("Lead -> #1 call: 4", :bad_name),
+    ("\u{feff}# Lead -> Demo: 4", :bad_name),
+    ("\u{200b} -> Demo: 4", :bad_name),
     ("Lead --> Demo: 4", :odd_arrow),
     ("Lead <-> Demo: 4", :odd_arrow),
     ("Lead ->> Demo: 4", :odd_arrow),
