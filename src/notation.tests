@@ -64,6 +64,8 @@ test "a bad line is refused, by its number" {
     ("Lead --> Demo: 4", :odd_arrow),
     ("Lead <-> Demo: 4", :odd_arrow),
     ("Lead ->> Demo: 4", :odd_arrow),
+    ("Lead >-> Demo: 4", :odd_arrow),
+    ("Lead ->- Demo: 4", :odd_arrow),
     ("# Summer\rLead -> Demo: 4", :odd_line_break),
     ("# Summer\u{2028}Lead -> Demo: 4", :odd_line_break),
     ("Lead -> Demo:", :bad_count),
