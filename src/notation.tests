@@ -48,6 +48,15 @@ test "a name may have part of an arrow at its edge, if a space sets it apart" {
   expect moves_of("outcome >50 seats\nGrade A- -> >50 seats: 3") == ["Grade A->>50 seats=3"]
 }
 
+test "part of an arrow belongs to a name exactly if a space sets it apart" {
+  piece = each("-", "<", ">")
+  gap = each("", "\u{200b}", " ", "\u{a0}")
+  for step in ["Lead {piece}{gap}-> Demo", "Lead ->{gap}{piece} Demo"] {
+    expect mistake_in("{sample}{step}: 4")?.problem
+      == if gap is " " | "\u{a0}" { none } else { some(Problem.odd_arrow) }
+  }
+}
+
 test "a bad line is refused, by its number" {
   cases: List<(Text, Problem)> = [
     ("Lead", :unknown_line),
