@@ -68,7 +68,8 @@ fn is_line_break(char: Char) -> Bool { char is '\n'..='\r' | '\u{85}' | '\u{2028
 // Reads `FROM -> TO`. If `A --> B` were allowed, it would make a new stage called "A -".
 pub fn parse_step(text: Str) -> NamedStep {
   (from, some(to)) = text.cut_text("->") else fail Problem.unknown_line
-  if from.ends_with("-") or from.ends_with("<") or to.starts_with(">") { fail Problem.odd_arrow }
+  neighbors = [spelling.visible(from).bytes.last(), spelling.visible(to).bytes.first()]
+  if neighbors.any(byte => byte is some('-' | '<' | '>')) { fail Problem.odd_arrow }
   NamedStep { from: parse_name(from), to: parse_name(to) }
 }
 
