@@ -134,6 +134,26 @@ test "target rounds a required rate so that it's enough" with scenarios {
   })
 }
 
+test "the rate, the change and the required rate agree as they're printed" with scenarios {
+  with_tool(() => {
+    two_thirds = "outcome Won\nA -> Won: 2\nA -> B: 1"
+    cases: List<(Text, Text)> = [
+      ("--step A->Won --share 100%", "rise from 66.66% to 100.00% (+33.34 pt)"),
+      ("--step A->Won --share 66.67%", "rise from 66.66% to 66.67% (+0.01 pt)"),
+      ("--step A->B --share 100%", "fall from 33.34% to 0.00% (-33.34 pt)"),
+    ]
+
+    for (options, advice) in cases {
+      expect run_command("target - {options}", input: two_thirds).stdout.contains(advice)
+    }
+
+    // Adding 10.90 points to 44.44% would miss this target.
+    four_ninths = "outcome Won\nA -> Won: 4\nA -> B: 5"
+    answer = run_command("target - --step A->Won --share 55.342%", input: four_ninths)
+    expect answer.stdout.contains("rise from 44.44% to 55.35% (+10.91 pt)")
+  })
+}
+
 test "target says when it's met, or out of reach" with scenarios {
   with_tool(() => {
     expect run_command("target looping --step Demo->Won --share 30%")
