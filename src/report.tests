@@ -157,6 +157,12 @@ fn expect_sound_advice(drawing: Drawing, goal: Goal, step: Step, aim: Percent, p
     digit = fraction.ratio(1, 100 * 10.pow(places))
     nearer = if is_rise { told.sub(digit) } else { told.add(digit) }
     expect plain.share_at(goal, step, nearer).compare(aim.share) < 0
+
+    // The rate that's given as today's is right to its last digit, and the change leads from it
+    // to the required one.
+    from = percent_after(if is_rise { "rise from " } else { "fall from " }, text)
+    expect from.sub(digit).compare(rate) < 0 and from.add(digit).compare(rate) > 0
+    expect (if is_rise { from.add(points) } else { from.sub(points) }).compare(told) == 0
   }
 }
 
