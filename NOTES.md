@@ -50,6 +50,7 @@ SPEC.md doesn't settle these. Each says what the program does until the owner de
   to 255.
 - `solve` rounds a row of shares by largest remainder, with ties to the first, so its last digit
   can differ from another command's.
-- A required rate and its change are rounded away from today's rate, so that they're enough. Each
-  is rounded by itself, so they can disagree in the last digit, as in 66.67% to 100.00% (+33.34 pt).
-  An impossible rate is rounded away from zero, and the best share down. The rest round half up.
+- A required rate and today's rate are rounded away from each other, and the change is the
+  difference of the two as they're printed, so that it's enough. So `target` can say "rise from
+  66.66%" of a rate that `steps` gives as 66.67%.
+- An impossible rate is rounded away from zero, and the best share down. The rest round half up.

@@ -61,7 +61,7 @@ last two columns show the share if no lead took the step, and if all did.
 
     Today, 9.41% of leads from Lead end in Won, at a cost of 1020.00 each.
     The target of 12% is reachable.
-    Demo -> Proposal has to rise from 44.44% to 55.35% (+10.90 pt).
+    Demo -> Proposal has to rise from 44.44% to 55.35% (+10.91 pt).
     Then 12.00% of leads from Lead end in Won, at a cost of 915.62 each.
 
 | Option | What it does |

@@ -104,13 +104,16 @@ pub fn steps(funnel: Funnel, goal: Goal, rise: Percent, style: Style) -> Text {
 
 // Says what one step's rate has to be for the goal's share to reach `wanted`.
 pub fn verdict(funnel: Funnel, goal: Goal, step: Step, wanted: Percent, style: Style) -> Text {
-  // The rate that the user is told is from 0% to 100%, and is printed with no more rounding.
-  claim before movement(_, _, told, shown) {
-    0 <= told.top() <= told.bottom() and shown.can_print(told)
+  // The rates that the user is told are from 0% to 100%, and are printed with no more rounding.
+  claim before movement(from, told, shown) {
+    0 <= from.top() <= from.bottom()
+      and shown.can_print(from)
+      and 0 <= told.top() <= told.bottom()
+      and shown.can_print(told)
   }
 
-  // Bringing the step to that rate meets the target.
-  claim before movement(_, _, told, _) {
+  // Bringing the step to the second one meets the target.
+  claim before movement(_, told, _) {
     if fixes.score_at(funnel, goal, step, told) returns tried { wanted.share.at_most(tried.share) }
   }
 
@@ -120,8 +123,9 @@ pub fn verdict(funnel: Funnel, goal: Goal, step: Step, wanted: Percent, style: S
   answer = match target.solve(funnel, goal, step, wanted.share) {
     :already_met => "already met.\n{name} can stay at {rate_to_keep(rate, style)}."
     :reachable(needed, reached) => {
-      told = rate_to_tell(rate, needed, style)
-      "reachable.\n{name} has to {movement(rate, needed, told, style)}.\n"
+      from = round_away(rate, needed, style)
+      told = round_away(needed, rate, style)
+      "reachable.\n{name} has to {movement(from, told, style)}.\n"
         + "Then {describe(funnel, goal, reached, style)}."
     }
     :any_rise(share) => "reachable.\n{name} only has to rise above 0%, since it frees trapped "
@@ -140,19 +144,19 @@ fn rate_to_keep(today: Fraction, style: Style) -> Text {
   if is_exact { style.percent(today) } else { "today's rate of about {style.percent(today)}" }
 }
 
-// Rounds away from today's rate, so that the printed rate is enough to meet the target.
-fn rate_to_tell(today: Fraction, needed: Fraction, style: Style) -> Fraction {
-  claim if needed.at_most(today) { result.at_most(needed) } else { needed.at_most(result) }
-  claim if 0 <= needed.top() <= needed.bottom() { 0 <= result.top() <= result.bottom() }
+// Today's rate and the required one are each rounded away from the other. So the required one is
+// enough as it's printed, and so is the change between them.
+fn round_away(rate: Fraction, other: Fraction, style: Style) -> Fraction {
+  claim if rate.at_most(other) { result.at_most(rate) } else { rate.at_most(result) }
+  claim if 0 <= rate.top() <= rate.bottom() { 0 <= result.top() <= result.bottom() }
   claim style.can_print(result)
 
-  style.as_printed(needed, if needed.compare(today) > 0 { :ceiling } else { :floor })
+  style.as_printed(rate, if rate.compare(other) > 0 { :ceiling } else { :floor })
 }
 
-// The change is rounded up, so that it's enough too.
-fn movement(today: Fraction, needed: Fraction, told: Fraction, style: Style) -> Text {
-  "{if needed.compare(today) > 0 { "rise" } else { "fall" }} from {style.percent(today)} "
-    + "to {style.percent(told)} ({style.change(needed.sub(today), :up)})"
+fn movement(from: Fraction, to: Fraction, style: Style) -> Text {
+  "{if to.compare(from) > 0 { "rise" } else { "fall" }} from {style.percent(from)} "
+    + "to {style.percent(to)} ({style.change(to.sub(from))})"
 }
 
 // An impossible rate is rounded outward and the best share down, so that neither looks good enough.
