@@ -64,6 +64,7 @@ pub proof fn share_is_unique(funnel: Funnel, goal: Goal, a: Score, b: Score) {
 pub fn score_at(funnel: Funnel, goal: Goal, step: Step, rate: Fraction) -> Score {
   require goal.start < funnel.places.size
   claim result.is_for(rates.with_rate(funnel, step, rate), goal)
+  claim result.unit_cost == result.basis.cost_per(rates.with_rate(funnel, step, rate), goal.outcome)
   claim goal.question(funnel, step).allows(rate, result.share)
 
   changed = rates.with_rate(funnel, step, rate)

@@ -64,21 +64,23 @@ pub fn Style.amount(self, amount: Amount?) -> Text {
 pub fn Style.shares(self, shares: Shares) -> List<Text> {
   :rounded(places) =
     self else return List.filled_by(shares.parts.size, at => shares.get(at).exact_text())
-  apportion(shares, power_of_ten(places + 2)).map(units => "{with_point(units, places)}%")
+  apportion(shares, places).map(units => "{with_point(units, places)}%")
 }
 
-// Divides a whole number of units by the shares. Each is rounded down, and the units that are left
-// go to the largest remainders.
-fn apportion(shares: Shares, total: Integer) -> List<Integer> {
+// Divides 100% by the shares, in units of the last decimal place. Each is rounded down, and the
+// units that are left go to the largest remainders.
+fn apportion(shares: Shares, places: Size) -> List<Integer> {
+  spec all_units = big.power(10, places + 2)
   claim result.size == shares.parts.size
-  claim result.sum(units => units.value()) == total.value()
+  claim result.sum(units => units.value()) == all_units
 
   // Each is less than one unit from its exact share.
   claim every at, units in result {
-    error = shares.parts[at].value() * total.value() - units.value() * shares.whole.value()
+    error = shares.parts[at].value() * all_units - units.value() * shares.whole.value()
     -shares.whole.value() < error < shares.whole.value()
   }
 
+  total = power_of_ten(places + 2)
   spec whole = shares.whole.value()
   var units = List<Integer>(), remainders = List<Integer>(), left = total
   for done, part in shares.parts {

@@ -38,6 +38,9 @@ pub fn solve(funnel: Funnel, goal: Goal, step: Step, target: Fraction) -> Verdic
     }
   }
 
+  // The share and the cost that come with that rate are its own.
+  claim if result is :reachable(rate, reached) { reached == score_at(funnel, goal, step, rate) }
+
   // If any rise will do, the rate is 0 today, and every rate above 0 gives a share that's enough.
   claim if result is :any_rise(share) {
     target.at_most(share) and rates.rate_of(funnel, step).top() == 0 and every rate: Fraction {
@@ -62,6 +65,11 @@ pub fn solve(funnel: Funnel, goal: Goal, step: Step, target: Fraction) -> Verdic
           tried.share.at_most(short.best_share) and not target.at_most(tried.share)
         }
       }
+  }
+
+  // The rate that it would need is an impossible one.
+  claim if result is :out_of_reach(short) and short.needed is some(rate) {
+    rate.top() < 0 or rate.top() > rate.bottom()
   }
 
   today = score(funnel, goal)
