@@ -1,5 +1,5 @@
 // These tests read what's printed for generated funnels, and compare it with the exact model.
-import ./model { Drawing, Model, Pick, written }
+import ./model { Drawing, Model, Pick, Tour, written }
 
 // Returns the rows below the header that begins with this word, with one space between cells.
 fn rows_below(header: Str, text: Str) -> List<Text> {
@@ -182,5 +182,86 @@ test "the printed advice meets a target for any outcome" (
     near = drawing.model().share_at(goal, step, fraction.ratio(points, 100))
     aim = percent_of(Style.rounded(4).percent(near, rounding))
     expect_sound_advice(drawing, goal, step, aim, places)
+  }
+}
+
+// Returns the exact figure, such as -3/2, that's printed right after the first `phrase`.
+fn fraction_after(phrase: Str, text: Str) -> Fraction {
+  (_, some(rest)) = text.cut_text(phrase) else panic("it says {phrase}")
+  word = rest.words().first() else panic("a figure follows {phrase}")
+  (top, bottom) = word.trim_chars(ascii_set(".,-")).cut('/')
+  size = fraction.parse_decimal(top)
+      ?.over(fraction.parse_decimal(bottom else "1") else panic("it's whole"))
+    else panic("{word} is a fraction")
+  if word.starts_with("-") { fraction.zero().sub(size) } else { size }
+}
+
+fn Drawing.sentence(self, goal: Goal, tour: Tour) -> Text {
+  cost = match tour.cost_per(goal.outcome) {
+    some(:finite(price)) => ", at a cost of {price.exact_text()} each"
+    some(:endless) => ", at an endless cost"
+    none => ""
+  }
+
+  "{tour.share(goal.outcome).exact_text()} of leads from {@name(goal.start)} "
+    + "end in {@name(goal.outcome)}{cost}."
+}
+
+// The model can't run at an impossible rate. But the share is one linear function of the rate over
+// another, so four rates have the same cross-ratio as their shares.
+fn Model.extends_to(self, goal: Goal, step: Step, rate: Fraction, share: Fraction) -> Bool {
+  rates = [1, 2, 3].map(quarters => fraction.ratio(quarters, 4))
+  shares = rates.map(known => @share_at(goal, step, known))
+  toward = share.sub(shares[0]).mul(shares[2].sub(shares[1])).mul(rates[2].sub(rate))
+  beyond = shares[2].sub(share).mul(shares[1].sub(shares[0])).mul(rate.sub(rates[0]))
+  shares[0].compare(shares[2]) != 0 and toward.compare(beyond) == 0
+}
+
+fn expect_true_figures(drawing: Drawing, goal: Goal, step: Step, aim: Percent) {
+  text = verdict(drawing.funnel(), goal, step, aim, :exact)
+  plain = drawing.model()
+  today = plain.tour(goal.start)
+  expect text.starts_with("Today, {drawing.sentence(goal, today)}\n")
+
+  if text.contains(" has to rise from ") or text.contains(" has to fall from ") {
+    (_, some(advice)) = text.cut_text(" has to ") else panic("it says so")
+    then = plain.with_rate(step.from, step.to, fraction_after(" to ", advice)).tour(goal.start)
+    expect then.share(goal.outcome).compare(aim.share) == 0
+    expect text.ends_with("Then {drawing.sentence(goal, then)}\n")
+  }
+
+  never_taken = plain.share_at(goal, step, fraction.zero())
+  always_taken = plain.share_at(goal, step, fraction.one())
+  best = if always_taken.compare(never_taken) > 0 { always_taken } else { never_taken }
+  if text.contains("Any such rate gives ") {
+    expect fraction_after("Any such rate gives ", text).compare(always_taken) == 0
+  }
+
+  if not text.contains("is not reachable") { return }
+  is_best_today = best.compare(today.share(goal.outcome)) == 0
+  expect text.contains("does better than today's") == is_best_today
+  if is_best_today { return }
+
+  best_rate = fraction_after("at a rate of ", text)
+  expect fraction_after("it can give is ", text).compare(best) == 0
+  expect plain.share_at(goal, step, best_rate).compare(best) == 0
+  if text.contains("would need a rate of ") {
+    needed = fraction_after("would need a rate of ", text)
+    expect plain.extends_to(goal, step, needed, aim.share)
+    expect needed.compare(best_rate) == if best_rate.is_zero() { -1 } else { 1 }
+  }
+}
+
+test "the figures around a target's advice are the model's" (
+  drawing: Drawing,
+  start: Pick,
+  wanted: Pick,
+  from: Pick,
+  points: Points,
+) {
+  goal = Goal { start: drawing.stage(start), outcome: drawing.outcome(wanted) }
+  for to in 0..drawing.size() {
+    step = Step { from: drawing.stage(from), to }
+    expect_true_figures(drawing, goal, step, percent_of("{points}%"))
   }
 }
