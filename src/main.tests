@@ -114,6 +114,20 @@ test "steps ranks the value of raising each rate" with scenarios {
   })
 }
 
+const software: [u8] = embed "../examples/software.funnel"
+
+test "the example gives the answers that README.md shows" with scenarios {
+  with_tool(() => {
+    write_file("software", software)
+    expect run_command("solve software").stdout
+      .contains("Lead       9.41%  89.41%    1.18%    2.42   96.00       1020.00")
+    expect run_command("steps software").stdout
+      .contains("Demo -> Proposal   44.44%  45.44%  9.64%  +0.23 pt       1008.34")
+    expect run_command("target software --step Demo->Proposal --share 12%").stdout
+      .contains("Demo -> Proposal has to rise from 44.44% to 55.35% (+10.91 pt).")
+  })
+}
+
 fn answered(verdict: Str) -> CommandResult {
   printed("Today, 33.33% of leads from Lead end in Won, at a cost of 72.00 each.\n{verdict}")
 }
