@@ -8,9 +8,20 @@ SPEC.md doesn't settle these. Each says what the program does until the owner de
 - **What is a target?** A share of the leads from one starting stage that end in one outcome. There
   are no targets for cost.
 - **What is the value of fixing a step?** The gain in that share, and the new cost of each such
-  outcome. Outcomes have no price, so it isn't revenue.
+  outcome. Outcomes have no price, so it isn't revenue. `steps` only raises rates, so a step that
+  loses leads ranks last, though cutting it may be the best fix. It could lower those instead.
 - **Is a target reachable if the rate has to fall,** as a rate of loss does? Yes, if the required
   rate is between zero and one. The answer says that it has to fall.
+- **Should a stage that no move leads to be flagged?** It isn't, as a funnel may have many sources.
+  So the typo `Dmeo -> Lost: 250` quietly takes those leads out of Demo's rates, and
+  `cost Demo -> Won: 8` is a move from a stage called "cost Demo". Only `solve` and `steps` show the
+  extra name. A warning would catch both, but would also name every true source but the start.
+- **Should `target` round a share toward its own side of the target?** It rounds half up, as the
+  other commands do. So 2/3 reads as "Today, 66.67%" above "The target of 66.67% is not reachable".
+  The verdict is exact. Rounding down there would make the commands differ on today's share.
+- **How large can a funnel be?** There's no limit, but the time grows much faster than the file, and
+  `steps` takes over a minute for 400 stages (README.md). It solves the whole funnel three times for
+  each move, so much larger funnels would need another method.
 
 ## Rules that must always hold
 1. From every stage, the shares of all outcomes, including being stuck forever, add up to exactly
@@ -23,8 +34,9 @@ SPEC.md doesn't settle these. Each says what the program does until the owner de
 6. A line that the program can't understand is refused, and never skipped or guessed at.
 
 ## Other rules that a user would notice
-- Names ignore case, invisible characters and the kind and number of spaces between words, and keep
-  one spelling. They can't begin with #, or have `->`, `:` or a control character in them.
+- Names ignore case, the kind and number of spaces between words, and invisible characters other
+  than the tags in a flag. They keep one spelling. They can't begin with #, or have `->`, `:` or a
+  control character in them.
 - A `-`, `<` or `>` that touches an arrow is refused, as in `A --> B` or `A <-> B`. A name that
   begins or ends with one needs a space there.
 - A comment with a line break in it other than LF or CR LF is refused, since it may hide a line.

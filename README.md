@@ -72,10 +72,12 @@ last two columns show the share if no lead took the step, and if all did.
 | `--exact` | Prints fractions in lowest terms, with no rounding. |
 
 The file `-` is standard input. The exit code is 0 for any answer, including "not reachable", 1 for
-a mistake in the funnel, 2 for a bad option or an unreadable file, and 3 if output was lost.
+a mistake in the funnel, 2 for a bad option or an unreadable file, and 3 if output was lost. A
+closed pipe, as with `| head`, ends it quietly with 141.
 
 There's no limit on counts or stages. With 30 stages that all lead to each other, the slowest
-command, `steps`, takes about a second on four cores, and with 50 it takes 17. `solve` takes 45
+command, `steps`, takes about a second on four cores, and with 50 it takes 17. With 200
+campaigns that feed one funnel it takes 6 seconds, and with 400 it takes 80. `solve` takes up to 45
 seconds and 1.7 GB for a chain of 800.
 
 ## How sure the answers are
@@ -103,13 +105,13 @@ are about the figures, and stop where those are laid out as text.
   raised, as far as 100%.
 - *`target`* says "already met" exactly if today's share is enough.
   - A required rate lies between zero and one. So does the rounded rate that you're told, and that
-    rate meets the target too.
+    rate meets the target too. The share and the cost after "Then" are those of the unrounded rate.
   - If any rate above 0% is said to do, today's is 0%, and every higher one gives the same share,
     which meets the target.
   - If a target is out of reach, no rate from 0% to 100% meets it, or beats the share that's called
-    the best.
-- *Reading.* A file is accepted only if every line is blank, is a comment, or has the form of a
-  move, a cost or an outcome.
+    the best. Any rate that it's said to need is below 0% or above 100%.
+- *Reading.* A file is accepted only if every line is blank, is a comment, or passes the reader of
+  single lines. Which lines that reader passes, and what it makes of them, is only tested.
 
 The proofs that compare one rate with another are in src/proofs/, starting from shape.stet.
 
@@ -120,7 +122,10 @@ The proofs that compare one rate with another are in src/proofs/, starting from 
   - That every loop with no way out is found, which stages are in it, and so which single stages'
     visits and which costs are endless.
   - The printed warnings, tables and advice, including that each figure is in its own row and
-    column, the gains, the order of ties, and the change in points that a target needs.
+    column, the gains, the order of ties, the change in points that a target needs, and the rate
+    that an impossible target would need.
   - That each line of the file ends up in the funnel with its own names and number, in any order.
-- By examples: which lines are refused, the options and exit codes, the rate that an impossible
-  target would need, and the rounding and wording of the rest of the text.
+- On one small file: that an invisible character anywhere, or other spacing in a name, never changes
+  the figures.
+- By examples: which lines are refused, the options and exit codes, when an impossible target has no
+  rate at all, and the rounding and wording of the rest of the text.
