@@ -84,9 +84,12 @@ fn apportion(shares: Shares, places: Size) -> List<Integer> {
   spec whole = shares.whole.value()
   var units = List<Integer>(), remainders = List<Integer>(), left = total
   for done, part in shares.parts {
+    // What's left is whatever hasn't been given out.
     invariant left.value() == total.value() - units.sum(count => count.value())
     invariant remainders.sum(rest => rest.value()) + (total.value() - left.value()) * whole
       == shares.parts[..done].sum(earlier => earlier.value()) * total.value()
+
+    // Each share so far is its units, and less than one more.
     invariant every at in 0..done {
       units[at].value() * whole + remainders[at].value() == shares.parts[at].value() * total.value()
         and 0 <= remainders[at].value() < whole
