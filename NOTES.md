@@ -3,25 +3,9 @@
 ## Open questions
 SPEC.md doesn't settle these. Each says what the program does until the owner decides.
 
-- **When one rate rises, who gives way?** The stage's other exits shrink in proportion to their
-  counts. If it has no other recorded exit, the leads that don't take the step are stuck.
-- **What is a target?** A share of the leads from one starting stage that end in one outcome. There
-  are no targets for cost.
-- **What is the value of fixing a step?** The gain in that share, and the new cost of each such
-  outcome. Outcomes have no price, so it isn't revenue. `steps` only raises rates, so a step that
-  loses leads ranks last, though cutting it may be the best fix. It could lower those instead.
-- **Is a target reachable if the rate has to fall,** as a rate of loss does? Yes, if the required
-  rate is between zero and one. The answer says that it has to fall.
-- **Should a stage that no move leads to be flagged?** It isn't, as a funnel may have many sources.
-  So the typo `Dmeo -> Lost: 250` quietly takes those leads out of Demo's rates, and
-  `cost Demo -> Won: 8` is a move from a stage called "cost Demo". Only `solve` and `steps` show the
-  extra name. A warning would catch both, but would also name every true source but the start.
 - **Should `target` round a share toward its own side of the target?** It rounds half up, as the
   other commands do. So 2/3 reads as "Today, 66.67%" above "The target of 66.67% is not reachable".
   The verdict is exact. Rounding down there would make the commands differ on today's share.
-- **How large can a funnel be?** There's no limit, but the time grows much faster than the file, and
-  `steps` takes over a minute for 400 stages (README.md). It solves the whole funnel three times for
-  each move, so much larger funnels would need another method.
 
 ## Rules that must always hold
 1. From every stage, the shares of all outcomes, including being stuck forever, add up to exactly
@@ -32,6 +16,9 @@ SPEC.md doesn't settle these. Each says what the program does until the owner de
 5. If I bring a step to the rate that I'm told, I meet my target. If I'm told that it's out of
    reach, no rate of that step meets it.
 6. A line that the program can't understand is refused, and never skipped or guessed at.
+7. No row of `steps` leaves my share lower than it is today.
+8. A stage that no move leads to is always named in a warning, unless it's the file's first stage or
+   my start.
 
 ## Other rules that a user would notice
 - Names ignore case, the kind and number of spaces between words, and invisible characters other
@@ -51,9 +38,19 @@ SPEC.md doesn't settle these. Each says what the program does until the owner de
 - A stage with no recorded exits is visited and paid for once.
 - A loop with no way out is flagged too. If any leads reach it, their visits are "endless", and so
   is their cost if any of its stages has one.
+- One warning, after the others, names the stages that no other stage has a move to, in the order of
+  `solve`'s rows. A move with a count of 0 counts here. It may name true second sources.
+- Any line with an arrow is a move, so `cost Demo -> Won: 8` is one from a stage called "cost Demo".
 - Warnings come first in every command's output, and don't change the exit code.
 - The cost per outcome is the cost of all leads divided among those that reach it, or "-" if none do.
-- In `steps`, a raised rate stops at 100%.
+- When one rate changes, the stage's other exits shrink or grow in proportion to their counts. If it
+  has no other recorded exit, the leads that don't take the step are stuck.
+- A fix is valued by the gain in the wanted share. Outcomes have no price, so it isn't revenue.
+- `steps` raises a rate, stopping at 100%, even if that makes no difference. If that rise would lower
+  the wanted share, it lowers the rate by as many points instead, stopping at 0%.
+- A target is a share of the leads from one starting stage that end in one outcome. There are no
+  targets for cost.
+- A target is reachable even if the rate has to fall, and the answer says that it has to.
 - A target is met by any share that's at least as large. One that's already met needs no change.
   If today's rate can't be printed exactly, the answer says "about", as the rounded one may miss.
 - If the step is a closed loop's first way out, every rate above 0% gives the same share. A target
@@ -66,3 +63,4 @@ SPEC.md doesn't settle these. Each says what the program does until the owner de
   difference of the two as they're printed, so that it's enough. So `target` can say "rise from
   66.66%" of a rate that `steps` gives as 66.67%.
 - An impossible rate is rounded away from zero, and the best share down. The rest round half up.
+- There's no limit on a funnel's size, and the times in README.md are good enough.
