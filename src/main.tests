@@ -199,6 +199,46 @@ test "a rounded rate that would miss a target isn't given as the one to keep" wi
   })
 }
 
+test "a share that misses its target isn't rounded up to it" with scenarios {
+  with_tool(() => {
+    two_thirds = "Lead -> Won: 2\nLead -> Lost: 1\ncost Lead: 10\noutcome Won\noutcome Lost\n"
+    expect run_command("target - --step Lead->Lead --share 66.67%", input: two_thirds)
+      == printed("""
+        Today, 66.66% of leads from Lead end in Won, at a cost of 15.00 each.
+        The target of 66.67% is not reachable by this step alone.
+        No rate of Lead -> Lead does better than today's.
+        """)
+  })
+}
+
+test "a share that meets its target isn't rounded down below it" with scenarios {
+  with_tool(() => {
+    tenth = "Lead -> Won: 1\nLead -> Lost: 9\ncost Lead: 31\noutcome Won\noutcome Lost\n"
+    expect run_command("target - --step Lead->Won --share 12.4% --places 0", input: tenth)
+      == printed("""
+        Today, 10% of leads from Lead end in Won, at a cost of 310 each.
+        The target of 12.4% is reachable.
+        Lead -> Won has to rise from 10% to 13% (+3 pt).
+        Then 13% of leads from Lead end in Won, at a cost of 250 each.
+        """)
+
+    third = "Lead -> Won: 1\nLead -> Lost: 2\ncost Lead: 10\noutcome Won\noutcome Lost\n"
+    expect run_command("target - --step Lead->Won --share 33.333%", input: third) == printed("""
+      Today, 33.34% of leads from Lead end in Won, at a cost of 30.00 each.
+      The target of 33.333% is already met.
+      Lead -> Won can stay at today's rate of about 33.33%.
+      """)
+  })
+}
+
+test "the share that any rise gives isn't rounded down below the target" with scenarios {
+  with_tool(() => {
+    trapped = "outcome Won\nA -> B: 1\nA -> Gone: 2\nB -> B: 1\nB -> Won: 0"
+    answer = run_command("target - --step B->Won --share 33.333%", input: trapped)
+    expect answer.stdout.ends_with("Any such rate gives 33.34%.\n")
+  })
+}
+
 test "steps and target take a start and an outcome" with scenarios {
   with_tool(() => {
     options = "--from Demo --outcome Lost --exact"
