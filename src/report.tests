@@ -265,3 +265,58 @@ test "the figures around a target's advice are the model's" (
     expect_true_figures(drawing, goal, step, percent_of("{points}%"))
   }
 }
+
+// The printed share is on the true one's side of the target, and is the nearest figure that is.
+fn expect_same_side(printed: Fraction, share: Fraction, aim: Percent, places: Places) {
+  is_met = share.compare(aim.share) >= 0
+  expect (printed.compare(aim.share) >= 0) == is_met
+
+  digit = fraction.ratio(1, 100 * 10.pow(places))
+  expect printed.sub(digit).compare(share) < 0 and printed.add(digit).compare(share) > 0
+
+  nearest = Style.rounded(places).as_printed(share, :half_up)
+  if (nearest.compare(aim.share) >= 0) == is_met { expect printed.compare(nearest) == 0 }
+}
+
+fn expect_shares_agree(drawing: Drawing, goal: Goal, step: Step, aim: Percent, places: Places) {
+  text = verdict(drawing.funnel(), goal, step, aim, :rounded(places))
+  today = drawing.model().tour(goal.start).share(goal.outcome)
+  expect_same_side(percent_after("Today, ", text), today, aim, places)
+
+  // The required rate gives exactly the target.
+  if text.contains("Then ") {
+    expect_same_side(percent_after("Then ", text), aim.share, aim, places)
+  }
+
+  if text.contains("Any such rate gives ") {
+    freed = drawing.model().share_at(goal, step, fraction.one())
+    expect_same_side(percent_after("Any such rate gives ", text), freed, aim, places)
+  }
+
+  if text.contains("it can give is ") {
+    expect percent_after("it can give is ", text).compare(aim.share) < 0
+  }
+}
+
+// Rounding only crosses a target that's close, so each of these is next to a share that's printed.
+test "a printed share meets the target exactly if the true one does" (
+  drawing: Drawing,
+  start: Pick,
+  wanted: Pick,
+  from: Pick,
+  to: Pick,
+  points: Points,
+  places: Places,
+  aim_places: Places,
+) {
+  goal = Goal { start: drawing.stage(start), outcome: drawing.outcome(wanted) }
+  step = Step { from: drawing.stage(from), to: drawing.place(to) }
+  plain = drawing.model()
+  for rate in [plain.rates[step.from][step.to], fraction.ratio(points, 100), fraction.one()] {
+    near = plain.share_at(goal, step, rate)
+    for rounding in [Round.floor, Round.ceiling] {
+      aim = percent_of(Style.rounded(aim_places).percent(near, rounding))
+      expect_shares_agree(drawing, goal, step, aim, places)
+    }
+  }
+}
