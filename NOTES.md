@@ -1,11 +1,7 @@
 # Notes
 
 ## Open questions
-SPEC.md doesn't settle these. Each says what the program does until the owner decides.
-
-- **Should `target` round a share toward its own side of the target?** It rounds half up, as the
-  other commands do. So 2/3 reads as "Today, 66.67%" above "The target of 66.67% is not reachable".
-  The verdict is exact. Rounding down there would make the commands differ on today's share.
+There are none.
 
 ## Rules that must always hold
 1. From every stage, the shares of all outcomes, including being stuck forever, add up to exactly
@@ -19,6 +15,7 @@ SPEC.md doesn't settle these. Each says what the program does until the owner de
 7. No row of `steps` leaves my share lower than it is today.
 8. A stage that no move leads to is always named in a warning, unless it's the file's first stage or
    my start.
+9. A share that `target` prints is at least the target exactly if the true share is.
 
 ## Other rules that a user would notice
 - Names ignore case, the kind and number of spaces between words, and invisible characters other
@@ -62,5 +59,7 @@ SPEC.md doesn't settle these. Each says what the program does until the owner de
 - A required rate and today's rate are rounded away from each other, and the change is the
   difference of the two as they're printed, so that it's enough. So `target` can say "rise from
   66.66%" of a rate that `steps` gives as 66.67%.
+- `target` rounds a share half up, unless that puts it on the wrong side of the target, and then
+  rounds it the other way. So today's share can differ from another command's in its last digit.
 - An impossible rate is rounded away from zero, and the best share down. The rest round half up.
 - There's no limit on a funnel's size, and the times in README.md are good enough.

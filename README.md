@@ -110,6 +110,8 @@ are about the figures, and stop where those are laid out as text.
     which meets the target.
   - If a target is out of reach, no rate from 0% to 100% meets it, or beats the share that's called
     the best. Any rate that it's said to need is below 0% or above 100%.
+  - Today's share, the one after "Then" and the one that any rise gives are each rounded to at least
+    the target exactly if they meet it.
 - *Reading.* A file is accepted only if every line is blank, is a comment, or passes the reader of
   single lines. Which lines that reader passes, and what it makes of them, is only tested.
 
@@ -124,6 +126,8 @@ The proofs that compare one rate with another are in src/proofs/, starting from 
   - The printed warnings, tables and advice, including that each figure is in its own row and
     column, the gains, the order of ties, the change in points that a target needs, and the rate
     that an impossible target would need.
+  - That the best share is printed below a target that's out of reach, and that the other shares in
+    `target` are rounded half up wherever that keeps them on their side of it.
   - That each line of the file ends up in the funnel with its own names and number, in any order.
 - On one small file: that an invisible character anywhere, or other spacing in a name, never changes
   the figures.

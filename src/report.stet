@@ -98,7 +98,7 @@ pub fn steps(funnel: Funnel, goal: Goal, rise: Percent, style: Style) -> Text {
     ])
   }
 
-  "Today, {describe(funnel, goal, today, style)}.\n"
+  "Today, {describe(funnel, goal, today, style, :half_up)}.\n"
     + "With {rise} added to one rate, best first:\n\n{table(rows)}"
 }
 
@@ -117,6 +117,16 @@ pub fn verdict(funnel: Funnel, goal: Goal, step: Step, wanted: Percent, style: S
     if fixes.score_at(funnel, goal, step, told) returns tried { wanted.share.at_most(tried.share) }
   }
 
+  // Today's share, the one after "Then" and the one that any rise gives all read as meeting the
+  // target exactly if they do.
+  claim before describe(_, _, scored, shown, rounding) {
+    keeps_side(scored.share, wanted.share, shown, rounding)
+  }
+
+  claim before way_out(_, share, shown, rounding) {
+    keeps_side(share, wanted.share, shown, rounding)
+  }
+
   name = step_name(funnel, step)
   rate = rates.rate_of(funnel, step)
   today = fixes.score(funnel, goal)
@@ -125,17 +135,37 @@ pub fn verdict(funnel: Funnel, goal: Goal, step: Step, wanted: Percent, style: S
     :reachable(needed, reached) => {
       from = round_away(rate, needed, style)
       told = round_away(needed, rate, style)
+      rounding = rounding_for(reached.share, wanted.share, style)
       "reachable.\n{name} has to {movement(from, told, style)}.\n"
-        + "Then {describe(funnel, goal, reached, style)}."
+        + "Then {describe(funnel, goal, reached, style, rounding)}."
     }
-    :any_rise(share) => "reachable.\n{name} only has to rise above 0%, since it frees trapped "
-      + "leads. Any such rate gives {style.percent(share)}."
+    :any_rise(share) =>
+      "reachable.\n{way_out(name, share, style, rounding_for(share, wanted.share, style))}"
     :out_of_reach(short) if short.best_share.compare(today.share) == 0 =>
       "not reachable by this step alone.\nNo rate of {name} does better than today's."
     :out_of_reach(short) => "not reachable by this step alone.\n{shortfall(name, short, style)}"
   }
 
-  "Today, {describe(funnel, goal, today, style)}.\n" + "The target of {wanted} is {answer}\n"
+  rounding = rounding_for(today.share, wanted.share, style)
+  "Today, {describe(funnel, goal, today, style, rounding)}.\n"
+    + "The target of {wanted} is {answer}\n"
+}
+
+// As it's printed with this rounding, the share meets `wanted` exactly if the true one does.
+spec fn keeps_side(share: Fraction, wanted: Fraction, style: Style, rounding: Round) -> Bool {
+  if style.as_printed(share, rounding) returns printed {
+    wanted.at_most(printed) == wanted.at_most(share)
+  }
+}
+
+// A share is rounded half up, unless that would put it on the wrong side of `wanted`.
+fn rounding_for(share: Fraction, wanted: Fraction, style: Style) -> Round {
+  claim keeps_side(share, wanted, style, result)
+  claim if keeps_side(share, wanted, style, :half_up) { result is :half_up }
+
+  is_met = share.compare(wanted) >= 0
+  looks_met = style.as_printed(share, :half_up).compare(wanted) >= 0
+  if looks_met == is_met { :half_up } else if is_met { :ceiling } else { :floor }
 }
 
 // It's today's rate that meets the target, and the rounded one may just miss it.
@@ -159,6 +189,11 @@ fn movement(from: Fraction, to: Fraction, style: Style) -> Text {
     + "to {style.percent(to)} ({style.change(to.sub(from))})"
 }
 
+fn way_out(name: Str, share: Fraction, style: Style, rounding: Round) -> Text {
+  "{name} only has to rise above 0%, since it frees trapped leads. "
+    + "Any such rate gives {style.percent(share, rounding)}."
+}
+
 // An impossible rate is rounded outward and the best share down, so that neither looks good enough.
 fn shortfall(name: Str, short: Shortfall, style: Style) -> Text {
   reason = if short.needed is some(rate) {
@@ -171,14 +206,14 @@ fn shortfall(name: Str, short: Shortfall, style: Style) -> Text {
     + "at a rate of {style.percent(short.best_rate)}."
 }
 
-fn describe(funnel: Funnel, goal: Goal, score: Score, style: Style) -> Text {
+fn describe(funnel: Funnel, goal: Goal, score: Score, style: Style, rounding: Round) -> Text {
   cost = match score.unit_cost {
     some(:finite(cost)) => ", at a cost of {style.number(cost)} each"
     some(:endless) => ", at an endless cost"
     none => ""
   }
 
-  "{style.percent(score.share)} of leads from {funnel.name(goal.start)} "
+  "{style.percent(score.share, rounding)} of leads from {funnel.name(goal.start)} "
     + "end in {funnel.name(goal.outcome)}{cost}"
 }
 
