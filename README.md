@@ -19,7 +19,10 @@ Write a text file with lines like these, in any order. A line that begins with #
     outcome Lost
 
 A move has the number of times that it was made, and a cost is for one visit. Any name that isn't
-an outcome is a stage.
+an outcome is a stage. So a misspelled name makes a new stage, and every command warns of the stages
+that no move leads to, apart from the file's first stage and the one where your leads start:
+
+    Warning: no move leads to Dmeo, so check the spelling unless leads start there.
 
 ## Ask about it
 **`solve`** gives each stage's eventual outcomes, visits and cost.
@@ -96,6 +99,8 @@ are about the figures, and stop where those are laid out as text.
 - *Stuck leads.* A stage is on the list of dead ends exactly if it has no recorded exits, and all of
   its leads are in the stuck share. No recorded moves lead to an outcome from a stage that's counted
   as stuck.
+- *Stray stages.* A stage is on the list of those that no move leads to exactly if no other stage has
+  a move to it, and it's neither the funnel's first stage nor your start.
 - *Visits and cost.* Finite visits are the sum of the arrivals at the stages, and a finite cost is
   the sum of each place's arrivals times its cost. The cost per outcome is that cost over the
   outcome's share. Total visits are endless exactly if some leads reach a stuck stage that has exits.
@@ -129,6 +134,8 @@ The proofs that compare one rate with another are in src/proofs/, starting from 
   - That the best share is printed below a target that's out of reach, and that the other shares in
     `target` are rounded half up wherever that keeps them on their side of it.
   - That each line of the file ends up in the funnel with its own names and number, in any order.
+- On generated files with up to seven stages: that the warning of stray stages comes last and names
+  them in order, and that the first stage is where the file's first move is from.
 - On one small file: that an invisible character anywhere, or other spacing in a name, never changes
   the figures.
 - By examples: which lines are refused, the options and exit codes, when an impossible target has no

@@ -99,7 +99,7 @@ fn run(options: Options) {
     }
   }
 
-  io.with_stdout(print => print(report.warnings(funnel) + answer)) catch e {
+  io.with_stdout(print => print(report.warnings(funnel, start) + answer)) catch e {
     fail Failure.write_failed("the output is incomplete: {e.text()}")
   }
 }

@@ -96,6 +96,76 @@ test "solve flags dead ends and traps" with scenarios {
   })
 }
 
+test "solve names the stages that no move leads to, after the other warnings" with scenarios {
+  with_tool(() => {
+    sources = """
+      Ads -> Demo: 10
+      Webinar -> Demo: 10
+      Fair -> Fair: 1
+      Fair -> Demo: 3
+      Demo -> Won: 5
+      Demo -> Legal: 1
+      Demo -> Lost: 4
+      Demo -> Trial: 0
+      Trial -> Won: 2
+      cost Demo -> Won: 8
+      outcome Won
+      outcome Lost
+      """
+    expect run_command("solve - --from Webinar", input: sources) == printed("""
+      Warning: Legal has no recorded exits, so its leads count as stuck.
+      Warning: no move leads to Fair, cost Demo, so check the spelling unless leads start there.
+
+      Where a lead ends up, and its average visits and cost on the way:
+
+      From           Won    Lost  (stuck)  Visits  Cost  Cost per Won
+      Ads         50.00%  40.00%   10.00%    2.10  0.00          0.00
+      Demo        50.00%  40.00%   10.00%    1.10  0.00          0.00
+      Webinar     50.00%  40.00%   10.00%    2.10  0.00          0.00
+      Fair        50.00%  40.00%   10.00%    2.43  0.00          0.00
+      Legal        0.00%   0.00%  100.00%    1.00  0.00             -
+      Trial      100.00%   0.00%    0.00%    1.00  0.00          0.00
+      cost Demo  100.00%   0.00%    0.00%    1.00  0.00          0.00
+
+      The average lead that starts at Webinar:
+
+      At         Visits  Cost per visit  Cost
+      Ads          0.00            0.00  0.00
+      Demo         1.00            0.00  0.00
+      Webinar      1.00            0.00  0.00
+      Fair         0.00            0.00  0.00
+      Legal        0.10            0.00  0.00
+      Trial        0.00            0.00  0.00
+      cost Demo    0.00            0.00  0.00
+      """)
+    expect run_command("solve -", input: sources).stdout
+      .contains("no move leads to Webinar, Fair, cost Demo, so")
+  })
+}
+
+test "steps and target warn of a misspelled stage too" with scenarios {
+  with_tool(() => {
+    typo = """
+      Lead -> Demo: 50
+      Lead -> Lost: 50
+      Demo -> Won: 10
+      Dmeo -> Lost: 40
+      cost Lead: 5
+      outcome Won
+      outcome Lost
+      """
+    warning = "Warning: no move leads to Dmeo, so check the spelling unless leads start there."
+    expect run_command("target - --step Lead->Demo --share 12%", input: typo) == printed("""
+      {warning}
+
+      Today, 50.00% of leads from Lead end in Won, at a cost of 10.00 each.
+      The target of 12% is already met.
+      Lead -> Demo can stay at 50.00%.
+      """)
+    expect run_command("steps -", input: typo).stdout.starts_with("{warning}\n\nToday, 50.00%")
+  })
+}
+
 test "steps ranks the value of raising each rate" with scenarios {
   with_tool(() => {
     expect run_command("steps looping --by 25%") == printed("""

@@ -6,12 +6,13 @@ import ./funnel { Funnel, Step }
 import ./outlook { Outlook }
 import ./percent { Percent }
 import ./rates
+import ./strays
 import ./stuck
 import ./style { Style }
 import ./target { Shortfall }
 
 // Every report begins with these, since they affect all of its figures.
-pub fn warnings(funnel: Funnel) -> Text {
+pub fn warnings(funnel: Funnel, start: Size) -> Text {
   snags = stuck.find_snags(funnel)
   var text = ""
   for stage in snags.dead_ends {
@@ -21,6 +22,12 @@ pub fn warnings(funnel: Funnel) -> Text {
   for trap in snags.traps {
     names = trap.map(stage => "{funnel.name(stage)}").join(", ")
     text.add("Warning: leads circle forever in {names}, so they count as stuck.\n")
+  }
+
+  stray_names = strays.find(funnel, start).map(stage => "{funnel.name(stage)}")
+  if not stray_names.is_empty() {
+    text.add("Warning: no move leads to {stray_names.join(", ")}, ")
+    text.add("so check the spelling unless leads start there.\n")
   }
 
   if text.is_empty() { text } else { text + "\n" }

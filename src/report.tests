@@ -1,5 +1,6 @@
 // These tests read what's printed for generated funnels, and compare it with the exact model.
 import ./model { Drawing, Model, Pick, Tour, written }
+import ./notation
 
 // Returns the rows below the header that begins with this word, with one space between cells.
 fn rows_below(header: Str, text: Str) -> List<Text> {
@@ -46,7 +47,7 @@ test "the average lead has the model's visits and costs" (drawing: Drawing, star
 test "a stage is flagged exactly if it has no exits or its leads return forever" (
   drawing: Drawing,
 ) {
-  lines = warnings(drawing.funnel()).lines().map(line => "{line}")
+  lines = warnings(drawing.funnel(), drawing.stage(0)).lines().map(line => "{line}")
   plain = drawing.model()
   for place in 0..drawing.size() {
     name = drawing.name(place)
@@ -56,6 +57,35 @@ test "a stage is flagged exactly if it has no exits or its leads return forever"
     expect lines.any(line => line.contains("circle forever") and line.contains(name))
       == (plain.tour(place).arrivals[place] is :endless)
   }
+}
+
+type FileMove = (Pick, Pick, Bool)
+
+// This writes its own file, as a drawing always begins with the same stage and lists them in order.
+test "the last warning names the stages that no other stage has a move to" (
+  moves: [FileMove; 6],
+  start: Pick,
+) {
+  first = moves[0].0
+  var text = "", stages = List<Pick>()
+  for (from, to, is_made) in moves {
+    text.add("S{from} -> S{to}: {if is_made { 1 } else { 0 }}\n")
+    stages.push_unique(from)
+    stages.push_unique(to)
+  }
+
+  read = notation.parse("outcome Won\n{text}S{first} -> Won: 1")
+  chosen = stages[start % stages.size]
+  var unreached = stages.filter(stage => stage != first and stage != chosen)
+  for (from, to, _) in moves { unreached.retain(stage => stage != to or stage == from) }
+
+  printed = warnings(read, read.find("S{chosen}") else panic("it's in a move"))
+  expect printed.count("no move leads") == if unreached.is_empty() { 0 } else { 1 }
+  names = unreached.map(stage => "S{stage}").join(", ")
+  expect unreached.is_empty()
+    or printed.ends_with(
+      "Warning: no move leads to {names}, so check the spelling unless leads start there.\n\n"
+    )
 }
 
 type Points = Int where 0 <= it <= 100
