@@ -41,20 +41,21 @@ that no move leads to, apart from the file's first stage and the one where your 
     …
 
 **`steps`** ranks the value of fixing any one step. It adds one percentage point to each rate in
-turn, or as many as you say with `--by 5%`, while the stage's other exits shrink in proportion. The
-last two columns show the share if no lead took the step, and if all did.
+turn, or as many as you say with `--by 5%`. Where that would lower your share, it cuts the rate by
+as much instead. The stage's other exits shrink or grow in proportion. The last two columns show the
+share if no lead took the step, and if all did.
 
     $ tmp/leads steps examples/software.funnel
     Warning: Legal has no recorded exits, so its leads count as stuck.
 
     Today, 9.41% of leads from Lead end in Won, at a cost of 1020.00 each.
-    With 1% added to one rate, best first:
+    With one rate moved by 1% the way that helps, best first:
 
-    Step                 Rate  Raised    Won      Gain  Cost per Won  Won at 0%  Won at 100%
-    Demo -> Proposal   44.44%  45.44%  9.64%  +0.23 pt       1008.34      0.00%       24.04%
-    Lead -> Demo       40.00%  41.00%  9.64%  +0.22 pt       1018.25      0.00%       22.07%
-    Proposal -> Won    40.00%  41.00%  9.63%  +0.21 pt        995.26      0.00%       20.81%
-    Nurture -> Lead    37.50%  38.50%  9.46%  +0.04 pt       1020.00      8.00%       13.33%
+    Step                 Rate  New rate    Won      Gain  Cost per Won  Won at 0%  Won at 100%
+    Demo -> Proposal   44.44%    45.44%  9.64%  +0.23 pt       1008.34      0.00%       24.04%
+    Lead -> Demo       40.00%    41.00%  9.64%  +0.22 pt       1018.25      0.00%       22.07%
+    Proposal -> Won    40.00%    41.00%  9.63%  +0.21 pt        995.26      0.00%       20.81%
+    Demo -> Lost       33.33%    32.33%  9.58%  +0.17 pt       1012.22     15.47%        0.00%
     …
 
 **`target`** finds the rate that one step needs for a share of the leads to be won.
@@ -107,7 +108,8 @@ are about the figures, and stop where those are laid out as text.
 - *Changing a rate.* The step gets the rate that was asked for, the stage's other exits keep their
   proportions, and the other stages, the outcomes and the costs are left alone.
 - *`steps`* has every move, best first. Each one's figures are those of the funnel with that rate
-  raised, as far as 100%.
+  raised, as far as 100%, or else lowered, as far as 0%. It's lowered exactly if raising it would
+  lower the share.
 - *`target`* says "already met" exactly if today's share is enough.
   - A required rate lies between zero and one. So does the rounded rate that you're told, and that
     rate meets the target too. The share and the cost after "Then" are those of the unrounded rate.

@@ -82,15 +82,15 @@ pub fn score_at(funnel: Funnel, goal: Goal, step: Step, rate: Fraction) -> Score
 pub data Fix {
   step: Step,
   rate: Fraction,
-  raised_rate: Fraction,
-  raised: Score,
+  new_rate: Fraction,
+  moved: Score,
   share_if_never: Fraction,
   share_if_always: Fraction,
 }
 
-// Raises each step's rate in turn by `rise`, as far as 1. The best comes first, and ties stay in
-// the funnel's order.
-pub fn ranked(funnel: Funnel, goal: Goal, rise: Fraction) -> List<Fix> {
+// Moves each step's rate in turn by `points`, the way that helps. The best comes first, and ties
+// stay in the funnel's order.
+pub fn ranked(funnel: Funnel, goal: Goal, points: Fraction) -> List<Fix> {
   claim if can_be_compared(result) { is_best_first(result) }
 
   // There's a fix for every move and no other, with that move's own figures.
@@ -103,21 +103,23 @@ pub fn ranked(funnel: Funnel, goal: Goal, rise: Fraction) -> List<Fix> {
     any move in funnel.moves { fix.step == move.step }
   }
 
-  claim every fix in result { fix == try_raising(funnel, goal, fix.step, rise) }
+  claim every fix in result {
+    fix == try_moving(funnel, goal, fix.step, points, score(funnel, goal))
+  }
 
-  var fixes = try_each(funnel, goal, rise)
+  var fixes = try_each(funnel, goal, points, score(funnel, goal))
   sort_best_first(edit fixes)
   fixes
 }
 
-fn try_each(funnel: Funnel, goal: Goal, rise: Fraction) -> List<Fix> {
+fn try_each(funnel: Funnel, goal: Goal, points: Fraction, today: Score) -> List<Fix> {
   claim result.size == funnel.moves.size
   claim every at, fix in result { fix.step == funnel.moves[at].step }
   claim every at, fix in result {
-    fix == try_raising(funnel, goal, funnel.moves[at].step, rise)
+    fix == try_moving(funnel, goal, funnel.moves[at].step, points, today)
   }
 
-  cores.map(funnel.moves, move => try_raising(funnel, goal, move.step, rise))
+  cores.map(funnel.moves, move => try_moving(funnel, goal, move.step, points, today))
 }
 
 // This only leaves out shares whose products would have too many digits to fit in memory.
@@ -129,9 +131,7 @@ pub spec fn can_be_compared(fixes: [Fix]) -> Bool {
 
 pub spec fn is_best_first(fixes: [Fix]) -> Bool {
   every later in 0..fixes.size {
-    every earlier in 0..later {
-      fixes[later].raised.share.at_most(fixes[earlier].raised.share)
-    }
+    every earlier in 0..later { fixes[later].moved.share.at_most(fixes[earlier].moved.share) }
   }
 }
 
@@ -142,8 +142,8 @@ fn sort_best_first(edit fixes: List<Fix>) {
   prove every a in fixes {
     every b in fixes {
       every c in fixes {
-        if a.raised.share.at_most(b.raised.share) and b.raised.share.at_most(c.raised.share) {
-          a.raised.share.at_most(c.raised.share)
+        if a.moved.share.at_most(b.moved.share) and b.moved.share.at_most(c.moved.share) {
+          a.moved.share.at_most(c.moved.share)
         }
       }
     }
@@ -153,34 +153,63 @@ fn sort_best_first(edit fixes: List<Fix>) {
 }
 
 fn is_better(a: Fix, b: Fix) -> Bool {
-  claim result == not a.raised.share.at_most(b.raised.share)
+  claim result == not a.moved.share.at_most(b.moved.share)
 
-  a.raised.share.compare(b.raised.share) > 0
+  a.moved.share.compare(b.moved.share) > 0
 }
 
-fn try_raising(funnel: Funnel, goal: Goal, step: Step, rise: Fraction) -> Fix {
+// `today` is the goal's score with no rate moved.
+fn try_moving(funnel: Funnel, goal: Goal, step: Step, points: Fraction, today: Score) -> Fix {
   claim result.step == step and rates.is_rate_of(funnel, step, result.rate)
 
-  // The rate goes up by `rise`, or else to 1.
+  // The rate goes up, unless that would lower the share.
   claim {
-    top = result.rate.top() * rise.bottom() + rise.top() * result.rate.bottom()
-    bottom = result.rate.bottom() * rise.bottom()
-    result.raised_rate.equals(min(top, bottom), bottom)
+    higher = raise(result.rate, points)
+    is_harmless = today.share.at_most(score_at(funnel, goal, step, higher).share)
+    result.new_rate == if is_harmless { higher } else { lower(result.rate, points) }
   }
 
-  claim result.raised == score_at(funnel, goal, step, result.raised_rate)
+  claim result.moved == score_at(funnel, goal, step, result.new_rate)
   claim result.share_if_never == score_at(funnel, goal, step, fraction.zero()).share
   claim result.share_if_always == score_at(funnel, goal, step, fraction.one()).share
 
   rate = rates.rate_of(funnel, step)
-  wanted = rate.add(rise)
-  raised_rate = if wanted.compare(fraction.one()) > 0 { fraction.one() } else { wanted }
+  var new_rate = raise(rate, points)
+  var moved = score_at(funnel, goal, step, new_rate)
+  if moved.share.compare(today.share) < 0 {
+    new_rate = lower(rate, points)
+    moved = score_at(funnel, goal, step, new_rate)
+  }
+
   Fix {
     step,
     rate,
-    raised_rate,
-    raised: score_at(funnel, goal, step, raised_rate),
+    new_rate,
+    moved,
     share_if_never: score_at(funnel, goal, step, fraction.zero()).share,
     share_if_always: score_at(funnel, goal, step, fraction.one()).share,
   }
+}
+
+// The rate goes up by `points`, or else to 1.
+fn raise(rate: Fraction, points: Fraction) -> Fraction {
+  claim {
+    top = rate.top() * points.bottom() + points.top() * rate.bottom()
+    bottom = rate.bottom() * points.bottom()
+    result.equals(min(top, bottom), bottom)
+  }
+
+  wanted = rate.add(points)
+  if wanted.compare(fraction.one()) > 0 { fraction.one() } else { wanted }
+}
+
+// The rate goes down by `points`, or else to 0.
+fn lower(rate: Fraction, points: Fraction) -> Fraction {
+  claim {
+    top = rate.top() * points.bottom() - points.top() * rate.bottom()
+    result.equals(max(top, 0), rate.bottom() * points.bottom())
+  }
+
+  wanted = rate.sub(points)
+  if wanted.compare(fraction.zero()) < 0 { fraction.zero() } else { wanted }
 }

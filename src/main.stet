@@ -28,11 +28,11 @@ Options is cli.Cli {
 
 type Command =
   | solve(file: cli.FileOrDash)  // show each stage's eventual outcomes, visits and cost
-  | steps(file: cli.FileOrDash, StepsOptions)  // rank the steps by the value of raising each rate
+  | steps(file: cli.FileOrDash, StepsOptions)  // rank the value of raising or cutting each rate
   | target(file: cli.FileOrDash, TargetOptions)  // find the rate that one step needs for a target
 
 data StepsOptions {
-  by: Percent?,  // how many points to add to each rate (default: 1%)
+  by: Percent?,  // how many points to move each rate, the way that helps (default: 1%)
 }
 
 StepsOptions is cli.Cli { by as "--by PERCENT" }

@@ -166,21 +166,74 @@ test "steps and target warn of a misspelled stage too" with scenarios {
   })
 }
 
-test "steps ranks the value of raising each rate" with scenarios {
+test "steps ranks the value of moving each rate" with scenarios {
   with_tool(() => {
     expect run_command("steps looping --by 25%") == printed("""
       Today, 33.33% of leads from Lead end in Won, at a cost of 72.00 each.
-      With 25% added to one rate, best first:
+      With one rate moved by 25% the way that helps, best first:
 
-      Step            Rate  Raised     Won       Gain  Cost per Won  Won at 0%  Won at 100%
-      Lead -> Demo  50.00%  75.00%  60.00%  +26.67 pt         68.00      0.00%      100.00%
-      Demo -> Won   50.00%  75.00%  42.86%   +9.52 pt         48.00      0.00%       50.00%
-      Demo -> Lead  50.00%  75.00%  20.00%  -13.33 pt        144.00     50.00%        0.00%
-      Lead -> Lost  50.00%  75.00%  14.29%  -19.05 pt         84.00    100.00%        0.00%
+      Step            Rate  New rate     Won       Gain  Cost per Won  Won at 0%  Won at 100%
+      Lead -> Demo  50.00%    75.00%  60.00%  +26.67 pt         68.00      0.00%      100.00%
+      Lead -> Lost  50.00%    25.00%  60.00%  +26.67 pt         68.00    100.00%        0.00%
+      Demo -> Won   50.00%    75.00%  42.86%   +9.52 pt         48.00      0.00%       50.00%
+      Demo -> Lead  50.00%    25.00%  42.86%   +9.52 pt         48.00     50.00%        0.00%
       """)
     expect run_command("steps looping") == run_command("steps looping --by 1%")
     expect run_command("steps looping --by 0.5").exit_code == 2
     expect run_command("steps snagged").stdout.starts_with("Warning: Legal has no recorded exits")
+  })
+}
+
+test "steps cuts a leak, and a way back that loses leads" with scenarios {
+  with_tool(() => {
+    leaky = """
+      Lead -> Demo: 40
+      Lead -> Lost: 60
+      Demo -> Won: 10
+      Demo -> Lead: 10
+      Demo -> Lost: 20
+      cost Lead: 5
+      cost Demo: 80
+      outcome Won
+      outcome Lost
+      """
+    expect run_command("steps -", input: leaky) == printed("""
+      Today, 11.11% of leads from Lead end in Won, at a cost of 370.00 each.
+      With one rate moved by 1% the way that helps, best first:
+
+      Step            Rate  New rate     Won      Gain  Cost per Won  Won at 0%  Won at 100%
+      Demo -> Won   25.00%    26.00%  11.54%  +0.43 pt        355.77      0.00%       40.00%
+      Lead -> Demo  40.00%    41.00%  11.42%  +0.31 pt        368.78      0.00%       33.33%
+      Lead -> Lost  60.00%    59.00%  11.42%  +0.31 pt        368.78     33.33%        0.00%
+      Demo -> Lost  50.00%    49.00%  11.36%  +0.25 pt        362.75     25.00%        0.00%
+      Demo -> Lead  25.00%    24.00%  11.21%  +0.10 pt        365.13     13.33%        0.00%
+      """)
+  })
+}
+
+test "steps stops a cut at 0%, and raises a rate that makes no difference" with scenarios {
+  with_tool(() => {
+    delayed = """
+      Lead -> Demo: 10
+      Demo -> Won: 12
+      Demo -> Demo: 7
+      Demo -> Lost: 1
+      Lead -> Lost: 0
+      cost Demo: 60
+      outcome Won
+      outcome Lost
+      """
+    expect run_command("steps - --by 10%", input: delayed) == printed("""
+      Today, 92.31% of leads from Lead end in Won, at a cost of 100.00 each.
+      With one rate moved by 10% the way that helps, best first:
+
+      Step             Rate  New rate      Won      Gain  Cost per Won  Won at 0%  Won at 100%
+      Demo -> Lost    5.00%     0.00%  100.00%  +7.69 pt         95.00    100.00%        0.00%
+      Demo -> Won    60.00%    70.00%   94.92%  +2.61 pt         85.71      0.00%      100.00%
+      Lead -> Demo  100.00%   100.00%   92.31%   0.00 pt        100.00      0.00%       92.31%
+      Demo -> Demo   35.00%    45.00%   92.31%   0.00 pt        118.18     92.31%        0.00%
+      Lead -> Lost    0.00%     0.00%   92.31%   0.00 pt        100.00     92.31%        0.00%
+      """)
   })
 }
 
@@ -192,7 +245,8 @@ test "the example gives the answers that README.md shows" with scenarios {
     expect run_command("solve software").stdout
       .contains("Lead       9.41%  89.41%    1.18%    2.42   96.00       1020.00")
     expect run_command("steps software").stdout
-      .contains("Demo -> Proposal   44.44%  45.44%  9.64%  +0.23 pt       1008.34")
+      .contains("Demo -> Proposal   44.44%    45.44%  9.64%  +0.23 pt       1008.34")
+    expect run_command("steps software").stdout.lines()[9].starts_with("Demo -> Lost ")
     expect run_command("target software --step Demo->Proposal --share 12%").stdout
       .contains("Demo -> Proposal has to rise from 44.44% to 55.35% (+10.91 pt).")
   })
@@ -315,13 +369,13 @@ test "steps and target take a start and an outcome" with scenarios {
     today = "Today, 1/3 of leads from Demo end in Lost, at a cost of 126 each."
     expect run_command("steps looping --by 25% {options}") == printed("""
       {today}
-      With 25% added to one rate, best first:
+      With one rate moved by 25% the way that helps, best first:
 
-      Step          Rate  Raised  Lost   Gain  Cost per Lost  Lost at 0%  Lost at 100%
-      Demo -> Lead   1/2     3/4   3/5  +4/15             86           0             1
-      Lead -> Lost   1/2     3/4   3/7  +2/21             84           0           1/2
-      Lead -> Demo   1/2     3/4   1/5  -2/15            252         1/2             0
-      Demo -> Won    1/2     3/4   1/7  -4/21            246           1             0
+      Step          Rate  New rate  Lost   Gain  Cost per Lost  Lost at 0%  Lost at 100%
+      Demo -> Won    1/2       1/4   3/5  +4/15             86           1             0
+      Demo -> Lead   1/2       3/4   3/5  +4/15             86           0             1
+      Lead -> Demo   1/2       1/4   3/7  +2/21             84         1/2             0
+      Lead -> Lost   1/2       3/4   3/7  +2/21             84           0           1/2
       """)
     expect run_command("target looping --step Demo->Won --share 60% {options}") == printed("""
       {today}

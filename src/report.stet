@@ -75,15 +75,15 @@ fn visits_table(funnel: Funnel, found: Outlook, style: Style) -> Text {
   table(rows)
 }
 
-// Shows what each step would be worth if its rate alone were higher by `rise`.
-pub fn steps(funnel: Funnel, goal: Goal, rise: Percent, style: Style) -> Text {
+// Shows what each step would be worth if its rate alone moved by `points` the way that helps.
+pub fn steps(funnel: Funnel, goal: Goal, points: Percent, style: Style) -> Text {
   today = fixes.score(funnel, goal)
   wanted = funnel.name(goal.outcome)
   var rows: List<List<Text>> = [
     [
       "Step",
       "Rate",
-      "Raised",
+      "New rate",
       wanted,
       "Gain",
       "Cost per {wanted}",
@@ -92,21 +92,21 @@ pub fn steps(funnel: Funnel, goal: Goal, rise: Percent, style: Style) -> Text {
     ],
   ]
 
-  for fix in fixes.ranked(funnel, goal, rise.share) {
+  for fix in fixes.ranked(funnel, goal, points.share) {
     rows.push([
       step_name(funnel, fix.step),
       style.percent(fix.rate),
-      style.percent(fix.raised_rate),
-      style.percent(fix.raised.share),
-      style.change(fix.raised.share.sub(today.share)),
-      style.amount(fix.raised.unit_cost),
+      style.percent(fix.new_rate),
+      style.percent(fix.moved.share),
+      style.change(fix.moved.share.sub(today.share)),
+      style.amount(fix.moved.unit_cost),
       style.percent(fix.share_if_never),
       style.percent(fix.share_if_always),
     ])
   }
 
   "Today, {describe(funnel, goal, today, style, :half_up)}.\n"
-    + "With {rise} added to one rate, best first:\n\n{table(rows)}"
+    + "With one rate moved by {points} the way that helps, best first:\n\n{table(rows)}"
 }
 
 // Says what one step's rate has to be for the goal's share to reach `wanted`.

@@ -111,13 +111,19 @@ test "steps has the model's figures, best first, with ties in the file's order" 
   var rows = List<Text>(), shares = List<Fraction>()
   for step in listed {
     rate = plain.rates[step.from][step.to]
-    var raised = rate.add(fraction.ratio(points, 100))
-    if not raised.is_from_zero_to_one() { raised = fraction.one() }
-    tour = plain.with_rate(step.from, step.to, raised).tour(goal.start)
+    var new_rate = rate.add(fraction.ratio(points, 100))
+    if not new_rate.is_from_zero_to_one() { new_rate = fraction.one() }
+    if plain.share_at(goal, step, new_rate).compare(today) < 0 {
+      new_rate = rate.sub(fraction.ratio(points, 100))
+      if not new_rate.is_from_zero_to_one() { new_rate = fraction.zero() }
+    }
+
+    tour = plain.with_rate(step.from, step.to, new_rate).tour(goal.start)
     share = tour.share(goal.outcome)
+    expect share.compare(today) >= 0
     cells = [
       rate.exact_text(),
-      raised.exact_text(),
+      new_rate.exact_text(),
       share.exact_text(),
       (if share.compare(today) > 0 { "+" } else { "" }) + share.sub(today).exact_text(),
       written(tour.cost_per(goal.outcome)),

@@ -24,6 +24,7 @@ expect_line 'S100 1/2 1/2 0 10000 5000 10000'
 # If the first step has the rate r, then r / (199 - 198 r) of the leads are won.
 "$PROGRAM" steps ruin --exact --by 25% > out
 expect_line 'S1 -> S2 1/2 3/4 3/202'
+expect_line 'S1 -> Lost 1/2 1/4 3/202'
 test "$(grep -c -- '->' out)" = 398
 
 "$PROGRAM" target ruin --exact --step 'S1 -> S2' --share 50% > out
