@@ -93,6 +93,9 @@ pub data Fix {
 pub fn ranked(funnel: Funnel, goal: Goal, points: Fraction) -> List<Fix> {
   claim if can_be_compared(result) { is_best_first(result) }
 
+  // No fix leaves the share lower than it is today.
+  claim every fix in result { score(funnel, goal).share.at_most(fix.moved.share) }
+
   // There's a fix for every move and no other, with that move's own figures.
   claim result.size == funnel.moves.size
   claim every move in funnel.moves {
@@ -160,7 +163,9 @@ fn is_better(a: Fix, b: Fix) -> Bool {
 
 // `today` is the goal's score with no rate moved.
 fn try_moving(funnel: Funnel, goal: Goal, step: Step, points: Fraction, today: Score) -> Fix {
+  require points.is_from_zero_to_one()
   claim result.step == step and rates.is_rate_of(funnel, step, result.rate)
+  claim if today.is_for(funnel, goal) { today.share.at_most(result.moved.share) }
 
   // The rate goes up, unless that would lower the share.
   claim {
@@ -177,8 +182,17 @@ fn try_moving(funnel: Funnel, goal: Goal, step: Step, points: Fraction, today: S
   var new_rate = raise(rate, points)
   var moved = score_at(funnel, goal, step, new_rate)
   if moved.share.compare(today.share) < 0 {
+    spec higher = Point { rate: new_rate, share: moved.share }
     new_rate = lower(rate, points)
     moved = score_at(funnel, goal, step, new_rate)
+
+    // Today's rate can't beat both a higher one and a lower one.
+    prove if today.is_for(funnel, goal) { today.share.at_most(moved.share) } by {
+      question = goal.question(funnel, step)
+      now = Point { rate, share: today.share }
+      journeys.today_is_allowed(question, rate, today.basis, today.share)
+      shape.has_no_peak(question, Point { rate: new_rate, share: moved.share }, now, higher)
+    }
   }
 
   Fix {
@@ -199,6 +213,8 @@ fn raise(rate: Fraction, points: Fraction) -> Fraction {
     result.equals(min(top, bottom), bottom)
   }
 
+  claim if rate.top() <= rate.bottom() and points.top() >= 0 { rate.at_most(result) }
+
   wanted = rate.add(points)
   if wanted.compare(fraction.one()) > 0 { fraction.one() } else { wanted }
 }
@@ -209,6 +225,8 @@ fn lower(rate: Fraction, points: Fraction) -> Fraction {
     top = rate.top() * points.bottom() - points.top() * rate.bottom()
     result.equals(max(top, 0), rate.bottom() * points.bottom())
   }
+
+  claim if rate.top() >= 0 and points.top() >= 0 { result.at_most(rate) }
 
   wanted = rate.sub(points)
   if wanted.compare(fraction.zero()) < 0 { fraction.zero() } else { wanted }
