@@ -80,7 +80,7 @@ a mistake in the funnel, 2 for a bad option or an unreadable file, and 3 if outp
 closed pipe, as with `| head`, ends it quietly with 141.
 
 There's no limit on counts or stages. With 30 stages that all lead to each other, the slowest
-command, `steps`, takes about a second on four cores, and with 50 it takes 17. With 200
+command, `steps`, takes about a second on four cores, and with 50 about 20. With 200
 campaigns that feed one funnel it takes 6 seconds, and with 400 it takes 80. `solve` takes up to 45
 seconds and 1.7 GB for a chain of 800.
 
