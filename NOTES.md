@@ -12,10 +12,13 @@ There are none.
 5. If I bring a step to the rate that I'm told, I meet my target. If I'm told that it's out of
    reach, no rate of that step meets it.
 6. A line that the program can't understand is refused, and never skipped or guessed at.
-7. No row of `steps` leaves my share lower than it is today.
+7. No row of plain `steps` leaves my share lower than it is today.
 8. A stage that no move leads to is always named in a warning, unless it's the file's first stage or
-   my start.
+   my start, or has a `leads` line, even of 0.
 9. A share that `target` prints is at least the target exactly if the true share is.
+10. A forecast counts every lead once: each row's outcomes and stuck add up to exactly its leads, as
+    printed too.
+11. No row of `steps --profit` has less profit than today.
 
 ## Other rules that a user would notice
 - Names ignore case, the kind and number of spaces between words, and invisible characters other
@@ -24,9 +27,13 @@ There are none.
 - A `-`, `<` or `>` that touches an arrow is refused, as in `A --> B` or `A <-> B`. A name that
   begins or ends with one needs a space there.
 - A comment with a line break in it other than LF or CR LF is refused, since it may hide a line.
-- A move that's listed twice is added up. A second cost or outcome for a name is refused, and so is
-  one for a name that's in no move, since that's probably a typo.
-- Counts are plain digits, and costs are decimals with no sign. A stage with no cost is free.
+- A move that's listed twice is added up. A second cost, value, `leads` or outcome line for a name
+  is refused, and so is one for a name that's in no move, since that's probably a typo.
+- Counts and leads are plain digits, and costs and values are decimals with no sign. A stage with no
+  cost is free.
+- A value for a stage is refused, and so are leads for an outcome. Stuck leads bring nothing, and nor
+  does an outcome with no value. A value of 0 still counts as a `value` line.
+- A lead that's in a stage now still pays for its visit there.
 - No move may leave an outcome. An outcome may have a cost, which is paid once.
 - A move with a count of 0 isn't a recorded exit, but `steps` ranks it. `target` also takes a step
   that isn't listed, between names that are.
@@ -42,9 +49,19 @@ There are none.
 - The cost per outcome is the cost of all leads divided among those that reach it, or "-" if none do.
 - When one rate changes, the stage's other exits shrink or grow in proportion to their counts. If it
   has no other recorded exit, the leads that don't take the step are stuck.
-- A fix is valued by the gain in the wanted share. Outcomes have no price, so it isn't revenue.
-- `steps` raises a rate, stopping at 100%, even if that makes no difference. If that rise would lower
-  the wanted share, it lowers the rate by as many points instead, stopping at 0%.
+- Plain `steps` values a fix by the gain in the wanted share, whatever the values and leads are.
+- Plain `steps` raises a rate, stopping at 100%, even if that makes no difference. If that rise would
+  lower the wanted share, it lowers the rate by as many points instead, stopping at 0%.
+- `steps --profit` shows the raised rate unless the lowered one gives more profit. An endless loss is
+  worse than any other. Steps with the same profit stay in the file's order.
+- If today's cost is endless, `steps --profit` says so, ranks nothing and exits with 0.
+- `forecast` has a row for each stage with more than 0 leads, and always a Total. Its cost includes
+  the outcomes' costs. With no `value` line, it has no Revenue or Profit.
+- If a row's cost is "endless", so is the Total's, and both profits are an "endless loss". A stage
+  with 0 leads adds nothing, even if its cost is endless.
+- `forecast` and `--profit` refuse `--from` and `--outcome` with exit code 2, before the file is
+  read. They exit with 1 if no stage has more than 0 leads, as `--profit` does with no `value` line.
+  A refusal names each option to drop, or each line to add.
 - A target is a share of the leads from one starting stage that end in one outcome. There are no
   targets for cost.
 - A target is reachable even if the rate has to fall, and the answer says that it has to.
@@ -56,6 +73,10 @@ There are none.
   to 255.
 - `solve` rounds a row of shares by largest remainder, with ties to the first, so its last digit
   can differ from another command's.
+- Each row of a forecast, Total too, is rounded from its own exact figures, so a column may not add
+  up as printed. Its expected numbers are rounded by largest remainder, with ties to the first.
+- Each sum of money is rounded by itself, half away from zero. Any loss has a minus sign, even -0.00,
+  and a gain has a + unless it's exactly 0. Today's loss is given as "a profit of -5.00".
 - A required rate and today's rate are rounded away from each other, and the change is the
   difference of the two as they're printed, so that it's enough. So `target` can say "rise from
   66.66%" of a rate that `steps` gives as 66.67%.
