@@ -3,8 +3,14 @@ import big { Integer }
 import ./fraction { Fraction }
 import ./spelling
 
-// An outcome or a stage. Its cost is paid on each arrival.
-pub data Place { name: Text, cost: Fraction }
+// An outcome or a stage. Its cost is paid on each arrival. The last two fields are none if the file
+// has no such line, which isn't always the same as a line that says 0.
+pub data Place {
+  name: Text,
+  cost: Fraction,
+  value: Fraction? = none,  // what one lead brings by ending in this outcome
+  leads: Integer? = none,   // how many leads are in this stage now
+}
 
 // `from` and `to` are positions in the funnel's places.
 pub data Step { from: Size, to: Size }

@@ -424,6 +424,25 @@ test "a bad funnel exits with 1, and a bad request with 2" with scenarios {
   })
 }
 
+test "every command refuses a value for a stage, by its line" with scenarios {
+  with_tool(() => {
+    input = "outcome Won\nLead -> Demo: 4\nDemo -> Won: 1\nleads Lead: 10\nvalue Demo: 500\n"
+    for command in ["solve -", "steps -", "target - --step Lead->Demo --share 1%"] {
+      expect run_command(command, input: input)
+        == refused(1, "line 5: this name is a stage, and only an outcome can have a value")
+    }
+  })
+}
+
+test "values and leads change nothing in solve, plain steps or target" with scenarios {
+  with_tool(() => {
+    priced = "leads Demo: 7\nvalue Lost: 90\n{looping}"
+    for command in ["solve -", "steps -", "target - --step Lead->Demo --share 40%"] {
+      expect run_command(command, input: priced) == run_command(command, input: looping)
+    }
+  })
+}
+
 test "a reader that goes away ends the tool with 141" with scenarios {
   with_tool(() => {
     process = start_command("solve looping")

@@ -31,6 +31,8 @@ pub data Drawing {
   stage_count: StageCount,
   moves: [(Pick, Pick, Count); 9],
   cents: [u16?; 7],
+  value_cents: [u16?; 3],
+  leads: [Count?; 4],
 }
 
 pub fn Drawing.size(self) -> Size { @outcome_count + @stage_count }
@@ -40,6 +42,16 @@ pub fn Drawing.place(self, pick: Pick) -> Size { pick % @size() }
 
 pub fn Drawing.name(self, place: Int) -> Text {
   if place < @outcome_count { "End{place}" } else { "Stage{place}" }
+}
+
+pub fn Drawing.value_of(self, place: Int) -> Fraction? {
+  if place >= @outcome_count { return none }
+  fraction.ratio(try @value_cents[place], 100)
+}
+
+pub fn Drawing.leads_in(self, place: Int) -> Integer? {
+  if place < @outcome_count { return none }
+  @leads[place - @outcome_count]?.number()
 }
 
 // The first few have a count of 0, and name all of the places in order.
@@ -56,12 +68,17 @@ pub fn Drawing.text(self) -> Text {
   for outcome in 0..@outcome_count { text.add("outcome {@name(outcome)}\n") }
   for (from, to, count) in @listed_moves() { text.add("{@name(from)} -> {@name(to)}: {count}\n") }
   for place in 0..@size() {
-    cents = @cents[place] else continue
-    text.add("cost {@name(place)}: {cents / 100}.{Int(cents % 100).zero_pad(2)}\n")
+    if @cents[place] is some(cents) { text.add("cost {@name(place)}: {in_units(cents)}\n") }
+    if @leads_in(place) is some(count) { text.add("leads {@name(place)}: {count}\n") }
+    if place < @outcome_count and @value_cents[place] is some(cents) {
+      text.add("value {@name(place)}: {in_units(cents)}\n")
+    }
   }
 
   text
 }
+
+fn in_units(cents: Int) -> Text { "{cents / 100}.{(cents % 100).zero_pad(2)}" }
 
 pub fn Drawing.funnel(self) -> Funnel { notation.parse(@text()) }
 

@@ -4,6 +4,8 @@
 //     Lead -> Demo: 400
 //     cost Demo: 80.50
 //     outcome Won
+//     value Won: 1500
+//     leads Demo: 40
 import big { Integer }
 import system
 import unicode
@@ -11,19 +13,27 @@ import ./fraction { Fraction }
 import ./funnel { Funnel, Move, Place, Step }
 import ./spelling
 
-pub table Problem | message: Str {
-  unknown_line    | "expected 'FROM -> TO: COUNT', 'cost STAGE: AMOUNT' or 'outcome NAME'"
-  bad_name        | "a name can't be blank, begin with #, or have ->, : or a control character"
-  odd_arrow       | "an arrow is written ->, with a space between it and any -, < or > in a name"
-  odd_line_break  | "this comment has a line break that isn't LF or CR LF, so it may hide a line"
-  bad_count       | "a count is a whole number in plain digits, such as 0 or 1200"
-  bad_cost        | "a cost is a number with no sign or currency, such as 80 or 2.50"
-  second_cost     | "this name already has a cost"
-  second_outcome  | "this name is already an outcome"
-  not_in_a_move   | "no move has this name. Check its spelling, or list a move with a count of 0"
-  leaves_outcome  | "an outcome is final, so no move can leave it"
-  no_moves        | "there are no moves. Add a line such as 'Lead -> Won: 10'"
-  no_outcomes     | "there are no outcomes. Add a line such as 'outcome Won'"
+const expected_lines: Text = "expected 'FROM -> TO: COUNT', 'cost STAGE: AMOUNT', 'outcome NAME', "
+  + "'value OUTCOME: AMOUNT' or 'leads STAGE: COUNT'"
+
+pub table Problem  | message: Str {
+  unknown_line     | expected_lines
+  bad_name         | "a name can't be blank, begin with #, or have ->, : or a control character"
+  odd_arrow        | "an arrow is written ->, with a space between it and any -, < or > in a name"
+  odd_line_break   | "this comment has a line break that isn't LF or CR LF, so it may hide a line"
+  bad_count        | "a count is a whole number in plain digits, such as 0 or 1200"
+  bad_cost         | "a cost is a number with no sign or currency, such as 80 or 2.50"
+  bad_value        | "a value is a number with no sign or currency, such as 1500 or 20.50"
+  second_cost      | "this name already has a cost"
+  second_value     | "this outcome already has a value"
+  second_leads     | "this stage already has its leads"
+  second_outcome   | "this name is already an outcome"
+  not_in_a_move    | "no move has this name. Check its spelling, or list a move with a count of 0"
+  leaves_outcome   | "an outcome is final, so no move can leave it"
+  value_of_stage   | "this name is a stage, and only an outcome can have a value"
+  leads_in_outcome | "this name is an outcome, and only a stage can have leads"
+  no_moves         | "there are no moves. Add a line such as 'Lead -> Won: 10'"
+  no_outcomes      | "there are no outcomes. Add a line such as 'outcome Won'"
 }
 
 // `line` is none for a problem with the file as a whole.
@@ -36,7 +46,12 @@ pub fn Mistake.message(self) -> Text {
 // A step as it's written, before its names are looked up.
 pub data NamedStep { from: Text, to: Text }
 
-type Entry = move(NamedStep, Integer) | cost(Text, Fraction) | outcome(Text)
+type Entry =
+  | move(NamedStep, Integer)
+  | cost(Text, Fraction)
+  | outcome(Text)
+  | value(Text, Fraction)
+  | leads(Text, Integer)
 
 pub fn parse(text: Str) -> Funnel {
   // A funnel is accepted only if each line is blank, is a comment, or can be read.
@@ -86,12 +101,17 @@ fn parse_name(text: Str) -> Text {
   name
 }
 
+fn parse_count(digits: Str) -> Integer {
+  count = big.Nat.parse_decimal(unicode.trim(digits), system.no_limit) else fail Problem.bad_count
+  count.to_integer()
+}
+
 // An arrow always makes a move, so that a stage can be called "cost review".
 fn parse_entry(line: Str) -> Entry {
   if line.contains("->") {
     (step, some(digits)) = line.cut_last(':') else fail Problem.unknown_line
-    count = big.Nat.parse_decimal(unicode.trim(digits), system.no_limit) else fail Problem.bad_count
-    return :move(parse_step(step), count.to_integer())
+    count = parse_count(digits)
+    return :move(parse_step(step), count)
   }
 
   (keyword, some(rest)) = line.cut(' ') else fail Problem.unknown_line
@@ -101,6 +121,16 @@ fn parse_entry(line: Str) -> Entry {
       (name, some(amount)) = rest.cut_last(':') else fail Problem.unknown_line
       cost = fraction.parse_decimal(unicode.trim(amount)) else fail Problem.bad_cost
       :cost(parse_name(name), cost)
+    }
+    "value" => {
+      (name, some(amount)) = rest.cut_last(':') else fail Problem.unknown_line
+      value = fraction.parse_decimal(unicode.trim(amount)) else fail Problem.bad_value
+      :value(parse_name(name), value)
+    }
+    "leads" => {
+      (name, some(digits)) = rest.cut_last(':') else fail Problem.unknown_line
+      count = parse_count(digits)
+      :leads(parse_name(name), count)
     }
     else => fail Problem.unknown_line
   }
@@ -119,7 +149,7 @@ fn Roster.find_or_add(edit self, name: Str) -> Size {
   position
 }
 
-// The lines may come in any order, so this takes the outcomes, then the moves, then the costs.
+// The lines may come in any order, so this takes the outcomes, then the moves, then the rest.
 fn assemble(entries: [(Int, Entry)]) -> Funnel {
   var roster = Roster {}
   for (line, entry) in entries {
@@ -144,12 +174,26 @@ fn assemble(entries: [(Int, Entry)]) -> Funnel {
 
   var has_cost = Set<Size>()
   for (line, entry) in entries {
-    (:outcome(name) | :cost(name, _)) = entry else continue
+    (:outcome(name) | :cost(name, _) | :value(name, _) | :leads(name, _)) = entry else continue
     place = roster.find(name) else fail Mistake { line, problem: :not_in_a_move }
     if not in_a_move.has(place) { fail Mistake { line, problem: :not_in_a_move } }
-    if entry is :cost(_, cost) {
-      if not has_cost.add(place) { fail Mistake { line, problem: :second_cost } }
-      roster.places[place].cost = cost
+    edit named = roster.places[place]
+    match entry {
+      :cost(_, cost) => {
+        if not has_cost.add(place) { fail Mistake { line, problem: :second_cost } }
+        named.cost = cost
+      }
+      :value(_, value) => {
+        if place >= outcome_count { fail Mistake { line, problem: :value_of_stage } }
+        if named.value is not none { fail Mistake { line, problem: :second_value } }
+        named.value = value
+      }
+      :leads(_, count) => {
+        if place < outcome_count { fail Mistake { line, problem: :leads_in_outcome } }
+        if named.leads is not none { fail Mistake { line, problem: :second_leads } }
+        named.leads = count
+      }
+      :outcome(_) | :move(_, _) => {}
     }
   }
 

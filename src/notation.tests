@@ -23,6 +23,24 @@ test "reads moves, costs and outcomes in any order" {
   expect read.find(" DEMO") == 2 and read.find("Dem") is none
 }
 
+test "reads values and leads, and tells 0 from no line" {
+  read = parse("Value won: 20.50\nLEADS demo : 0\n{sample}")
+  expect read.places.map(place => place.value?.exact_text() else "none") == ["41/2", "none", "none"]
+  expect read.places.map(place => place.leads?.decimal() else "none") == ["none", "none", "0"]
+}
+
+test "a line with an arrow is a move, even after value or leads" {
+  expect moves_of("outcome Won\nleads in -> value check: 3\nvalue check -> Won: 1")
+    == ["leads in>value check=3", "value check>Won=1"]
+}
+
+test "a second value or leads line is refused, even after one of 0" {
+  expect mistake_in("{sample}value Won: 0\nvalue won: 0")
+    == Mistake { line: 8, problem: :second_value }
+  expect mistake_in("{sample}leads Demo: 0\nleads demo: 0")
+    == Mistake { line: 8, problem: :second_leads }
+}
+
 test "a repeated move is added up, whatever the case of its names" {
   expect moves_of("outcome Won\nÉté -> Won: 1\n été->WON:18446744073709551615 ")
     == ["Été>Won=18446744073709551616"]
@@ -87,6 +105,18 @@ test "a bad line is refused, by its number" {
     ("cost Dmeo: 3", :not_in_a_move),
     ("outcome Lost", :not_in_a_move),
     ("Won -> Lead: 0", :leaves_outcome),
+    ("value Won", :unknown_line),
+    ("value Won: -1", :bad_value),
+    ("value Won: $5", :bad_value),
+    ("value : 5", :bad_name),
+    ("value Demo: 5", :value_of_stage),
+    ("value Wno: 5", :not_in_a_move),
+    ("leads Demo", :unknown_line),
+    ("leads Demo: -1", :bad_count),
+    ("leads Demo: 1.5", :bad_count),
+    ("leads : 5", :bad_name),
+    ("leads Won: 0", :leads_in_outcome),
+    ("leads Dmeo: 5", :not_in_a_move),
   ]
 
   for (line, problem) in cases {
@@ -110,6 +140,8 @@ test "every line counts, in any order and among comments" (drawing: Drawing, see
   for from in 0..drawing.size() {
     expect read.is_outcome(found[from]) == (from < drawing.outcome_count)
     expect read.places[found[from]].cost.compare(plain.costs[from]) == 0
+    expect read.places[found[from]].value?.exact_text() == drawing.value_of(from)?.exact_text()
+    expect read.places[found[from]].leads == drawing.leads_in(from)
     for to in 0..drawing.size() {
       var left = Integer.from_int(0)
       for (source, end, count) in drawing.listed_moves() {
