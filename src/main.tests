@@ -166,6 +166,16 @@ test "steps and target warn of a misspelled stage too" with scenarios {
   })
 }
 
+test "a stage with a leads line, even of 0, isn't taken for a misspelling" with scenarios {
+  with_tool(() => {
+    sources = "{looping}\nFair -> Demo: 1\nDmeo -> Won: 1\nleads Fair: {each(0, 3)}"
+    for command in ["solve -", "steps -", "target - --step Lead->Demo --share 40%"] {
+      expect run_command(command, input: sources).stdout
+        .starts_with("Warning: no move leads to Dmeo, so")
+    }
+  })
+}
+
 test "steps ranks the value of moving each rate" with scenarios {
   with_tool(() => {
     expect run_command("steps looping --by 25%") == printed("""

@@ -65,6 +65,7 @@ type FileMove = (Pick, Pick, Bool)
 test "the last warning names the stages that no other stage has a move to" (
   moves: [FileMove; 6],
   start: Pick,
+  leads: [(Pick, u8)?; 2],
 ) {
   first = moves[0].0
   var text = "", stages = List<Pick>()
@@ -74,9 +75,18 @@ test "the last warning names the stages that no other stage has a move to" (
     stages.push_unique(to)
   }
 
+  var with_leads = List<Pick>()
+  for line in leads {
+    (stage, count) = line else continue
+    if not stages.has(stage) or with_leads.has(stage) { continue }
+    text.add("leads S{stage}: {count}\n")
+    with_leads.push(stage)
+  }
+
   read = notation.parse("outcome Won\n{text}S{first} -> Won: 1")
   chosen = stages[start % stages.size]
-  var unreached = stages.filter(stage => stage != first and stage != chosen)
+  var unreached =
+    stages.filter(stage => stage != first and stage != chosen and not with_leads.has(stage))
   for (from, to, _) in moves { unreached.retain(stage => stage != to or stage == from) }
 
   printed = warnings(read, read.find("S{chosen}") else panic("it's in a move"))
