@@ -6,11 +6,12 @@ import ./shares { Shares }
 
 pub type Style = exact | rounded(places: Size)
 
+// The sign is the true one, so a small loss is -0.00.
 pub fn Style.number(self, value: Fraction, rounding: Round = :half_up) -> Text {
   :rounded(places) = self else return value.exact_text()
   units = value.numerator.mul(power_of_ten(places)).div_rounded(value.denominator, rounding)
     else panic("a denominator isn't zero")
-  with_point(units, places)
+  "{if value.numerator.negative { "-" } else { "" }}{with_point(units.abs(), places)}"
 }
 
 // An exact share is a fraction of one, and not of a hundred.
@@ -62,15 +63,28 @@ pub fn Style.amount(self, amount: Amount?) -> Text {
 
 // The percentages add up to exactly 100.
 pub fn Style.shares(self, shares: Shares) -> List<Text> {
+  claim before apportion(divided, amount, _) { divided == shares and amount.value() == 100 }
+
   :rounded(places) =
     self else return List.filled_by(shares.parts.size, at => shares.get(at).exact_text())
-  apportion(shares, places).map(units => "{with_point(units, places)}%")
+  apportion(shares, Integer.from_int(100), places).map(units => "{with_point(units, places)}%")
 }
 
-// Divides 100% by the shares, in units of the last decimal place. Each is rounded down, and the
-// units that are left go to the largest remainders.
-fn apportion(shares: Shares, places: Size) -> List<Integer> {
-  spec all_units = big.power(10, places + 2)
+// How many of the leads are expected in each share. The numbers add up to exactly `leads`.
+pub fn Style.expected(self, shares: Shares, leads: Integer) -> List<Text> {
+  claim before apportion(divided, amount, _) { divided == shares and amount == leads }
+
+  :rounded(places) = self else return List.filled_by(shares.parts.size, at => {
+    shares.get(at).mul(fraction.whole(leads)).exact_text()
+  })
+
+  apportion(shares, leads, places).map(units => with_point(units, places))
+}
+
+// Divides the amount by the shares, in units of the last decimal place. Each is rounded down, and
+// the units that are left go to the largest remainders.
+fn apportion(shares: Shares, amount: Integer, places: Size) -> List<Integer> {
+  spec all_units = amount.value() * big.power(10, places)
   claim result.size == shares.parts.size
   claim result.sum(units => units.value()) == all_units
 
@@ -80,7 +94,7 @@ fn apportion(shares: Shares, places: Size) -> List<Integer> {
     -shares.whole.value() < error < shares.whole.value()
   }
 
-  total = power_of_ten(places + 2)
+  total = amount.mul(power_of_ten(places))
   spec whole = shares.whole.value()
   var units = List<Integer>(), remainders = List<Integer>(), left = total
   for done, part in shares.parts {

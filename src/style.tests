@@ -7,6 +7,10 @@ const usual: Style = :rounded(2)
 
 expect usual.number(ratio(1, 8)) == "0.13"
 expect usual.number(ratio(-1, 20)) == "-0.05"
+expect usual.number(ratio(-1, 8)) == "-0.13"
+expect usual.number(ratio(-1, 1000)) == "-0.00"
+expect usual.number(ratio(0, 1)) == "0.00"
+expect Style.rounded(0).number(ratio(-1, 3)) == "-0"
 expect Style.rounded(0).number(ratio(2469, 2)) == "1235"
 expect usual.percent(ratio(1, 3)) == "33.33%"
 expect usual.percent(ratio(1, 3), :ceiling) == "33.34%"
@@ -17,9 +21,13 @@ expect usual.change(ratio(-1, 1_000_000)) == "-0.00 pt"
 expect usual.change(ratio(0, 1)) == "0.00 pt"
 expect Style.exact.change(ratio(-1, 80)) == "-1/80"
 
-fn shown(style: Style, won: Int, lost: Int, stuck: Int) -> List<Text> {
+fn shares_of(won: Int, lost: Int, stuck: Int) -> Shares {
   text = "outcome Won\noutcome Lost\nA -> Won: {won}\nA -> Lost: {lost}\nA -> B: {stuck}"
-  style.shares(Outlook.from_stage(notation.parse(text), 2).shares)
+  Outlook.from_stage(notation.parse(text), 2).shares
+}
+
+fn shown(style: Style, won: Int, lost: Int, stuck: Int) -> List<Text> {
+  style.shares(shares_of(won, lost, stuck))
 }
 
 expect shown(usual, 1, 1, 1) == ["33.34%", "33.33%", "33.33%"]
@@ -31,6 +39,11 @@ test "the printed percentages add up to 100" (won: u32, lost: u32, stuck: u32) {
   printed = shown(usual, won, lost, stuck).map(cell => cell.trim_suffix("%").replace(".", ""))
   expect printed.sum(digits => digits.to_int() else panic("it's a number")) == 100_00
 }
+
+expect usual.expected(shares_of(1, 1, 1), Integer.from_int(2)) == ["0.67", "0.67", "0.66"]
+expect usual.expected(shares_of(1, 2, 0), Integer.from_int(10)) == ["3.33", "6.67", "0.00"]
+expect Style.rounded(0).expected(shares_of(0, 1, 1), Integer.from_int(3)) == ["0", "2", "1"]
+expect Style.exact.expected(shares_of(1, 1, 4), Integer.from_int(3)) == ["1/2", "1/2", "2"]
 
 type Places = Int where 0 <= it <= 255
 
