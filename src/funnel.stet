@@ -47,6 +47,10 @@ pub fn Funnel.name(self, place: Size) -> Str { @places[place].name }
 
 pub fn Funnel.is_outcome(self, place: Size) -> Bool { place < @outcome_count }
 
+pub fn Funnel.leads_in(self, stage: Size) -> Integer {
+  @places[stage].leads else Integer.from_int(0)
+}
+
 // Ignores case, spacing and invisible characters.
 pub fn Funnel.find(self, name: Str) -> Size? {
   key = spelling.key(name)

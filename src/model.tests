@@ -171,7 +171,7 @@ pub fn Tour.cost_per(self, outcome: Size) -> Amount? {
   times(@cost(), :finite(try fraction.one().over(@share(outcome))))
 }
 
-fn total(amounts: [Amount]) -> Amount {
+pub fn total(amounts: [Amount]) -> Amount {
   var sum = Amount.finite(fraction.zero())
   for amount in amounts { sum = plus(sum, amount) }
   sum

@@ -221,6 +221,19 @@ pub fn Outlook.cost(self, funnel: Funnel) -> Amount {
   :finite(Fraction(total.numerator, total.denominator.mul(@journey.leads)))
 }
 
+// What the average lead brings. Stuck leads bring nothing, and nor does an outcome with no value.
+pub fn Outlook.revenue(self, funnel: Funnel) -> Fraction {
+  require @journey.arrivals.size == funnel.places.size
+
+  var total = fraction.zero()
+  for outcome in 0..funnel.outcome_count {
+    value = funnel.places[outcome].value else continue
+    total = total.add(value.mul(fraction.whole(@journey.arrivals[outcome])))
+  }
+
+  Fraction(total.numerator, total.denominator.mul(@journey.leads))
+}
+
 // Returns the cost of all the leads, divided among those that reach the outcome, or none if no
 // lead does.
 pub fn Outlook.cost_per(self, funnel: Funnel, outcome: Size) -> Amount? {

@@ -1,0 +1,37 @@
+import ./model { Drawing, written }
+import ./notation
+
+// Gives the leads, the revenue, the cost and the profit of them all.
+fn summary(lines: Str) -> Text {
+  all = total(notation.parse("outcome Won\nA -> Won: 0\n{lines.replace(";", "\n")}"))
+  profit = if all.profit() is :finite(value) { value.exact_text() } else { "endless loss" }
+  "{all.leads} {all.revenue.exact_text()} {written(all.cost)} {profit}"
+}
+
+test "a lead pays for the stage that it's in, and for its outcome" {
+  expect summary("A -> Won: 1; cost A: 2; cost Won: 1; value Won: 10; leads A: 3") == "3 30 9 21"
+}
+
+test "a lead in a dead end pays once and brings nothing" {
+  expect summary("cost A: 2; value Won: 10; leads A: 3") == "3 0 6 -6"
+}
+
+test "a trap makes the loss endless only if some leads get there" {
+  trap = "A -> Won: 1; value Won: 10; leads A: 3; B -> B: 1; cost B: 1"
+  expect summary("{trap}; leads B: 1") == "4 30 endless endless loss"
+  expect summary("{trap}; leads B: 0") == "3 30 0 30"
+}
+
+test "the total is the sum of the stages' forecasts" (drawing: Drawing) {
+  read = drawing.funnel()
+  var leads = Integer.from_int(0), revenue = fraction.zero(), costs = List<Amount>()
+  for row in by_stage(read, stages_with_leads(read)) {
+    leads = leads.add(row.leads)
+    revenue = revenue.add(row.revenue)
+    costs.push(row.cost)
+  }
+
+  all = total(read)
+  expect all.leads == leads and all.revenue.compare(revenue) == 0
+  expect written(all.cost) == written(model.total(costs))
+}
