@@ -21,3 +21,11 @@ cost Lead:     5
 cost Nurture:  1.50
 cost Demo:     80
 cost Proposal: 200
+
+# What one lead brings by ending in an outcome
+value Won: 1500
+
+# How many leads are in each stage now
+leads Lead:     1000
+leads Demo:     40
+leads Proposal: 25

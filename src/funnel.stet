@@ -47,6 +47,9 @@ pub fn Funnel.name(self, place: Size) -> Str { @places[place].name }
 
 pub fn Funnel.is_outcome(self, place: Size) -> Bool { place < @outcome_count }
 
+// A value of 0 counts.
+pub fn Funnel.has_values(self) -> Bool { @places.any(place => place.value is not none) }
+
 pub fn Funnel.leads_in(self, stage: Size) -> Integer {
   @places[stage].leads else Integer.from_int(0)
 }

@@ -3,6 +3,7 @@ import cli
 import io
 import system
 import ./fixes { Goal }
+import ./forecast
 import ./funnel { Funnel, Step }
 import ./notation
 import ./percent { Percent }
@@ -14,6 +15,8 @@ import ./style { Style }
 //   Lead -> Demo: 400    how many times that move was made
 //   cost Demo: 80        what one visit costs
 //   outcome Won          a final outcome
+//   value Won: 1500      what one lead brings by ending in that outcome
+//   leads Demo: 40       how many leads are in that stage now
 data Options {
   from: Text?,     // where leads start (default: where the first move is from)
   outcome: Text?,  // the outcome that you want (default: the first)
@@ -30,6 +33,7 @@ type Command =
   | solve(file: cli.FileOrDash)  // show each stage's eventual outcomes, visits and cost
   | steps(file: cli.FileOrDash, StepsOptions)  // rank the value of raising or cutting each rate
   | target(file: cli.FileOrDash, TargetOptions)  // find the rate that one step needs for a target
+  | forecast(file: cli.FileOrDash)  // show what the leads that you have now will bring in and cost
 
 data StepsOptions {
   by: Percent?,  // how many points to move each rate, the way that helps (default: 1%)
@@ -83,8 +87,27 @@ fn find_step(funnel: Funnel, text: Str) -> Step {
   Step { from: find_stage(funnel, named.from), to: find_place(funnel, named.to) }
 }
 
+// `request` is about all of the leads and outcomes, so it can't be given one of either.
+fn refuse_goal(options: Options, request: Str) {
+  var given = List<Text>()
+  if options.from is not none { given.push("--from") }
+  if options.outcome is not none { given.push("--outcome") }
+  if given.is_empty() { return }
+  fail Failure.bad_request(
+    "{request} counts all of your leads and outcomes, so it can't take {given.join(" or ")}"
+  )
+}
+
+fn require_leads(funnel: Funnel) {
+  if forecast.stages_with_leads(funnel).is_empty() {
+    fail Failure.bad_funnel("no stage has more than 0 leads. Add a line such as 'leads Demo: 40'")
+  }
+}
+
 fn run(options: Options) {
-  (:solve(file) | :steps(file, _) | :target(file, _)) = options.command
+  if options.command is :forecast(_) { refuse_goal(options, "forecast") }
+
+  (:solve(file) | :steps(file, _) | :target(file, _) | :forecast(file)) = options.command
   funnel = read_funnel(file)
   start = if options.from is some(name) { find_stage(funnel, name) } else { funnel.outcome_count }
   outcome = if options.outcome is some(name) { find_outcome(funnel, name) } else { 0 }
@@ -96,6 +119,10 @@ fn run(options: Options) {
     :steps(_, steps) => report.steps(funnel, goal, steps.by else percent.one_point(), style)
     :target(_, target) => {
       report.verdict(funnel, goal, find_step(funnel, target.step), target.share, style)
+    }
+    :forecast(_) => {
+      require_leads(funnel)
+      report.pipeline(funnel, style)
     }
   }
 

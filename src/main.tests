@@ -262,6 +262,140 @@ test "the example gives the answers that README.md shows" with scenarios {
   })
 }
 
+const pipeline = """
+  outcome Won
+  outcome Lost
+  Lead -> Demo: 400
+  Lead -> Nurture: 300
+  Lead -> Lost: 300
+  Nurture -> Lead: 150
+  Nurture -> Lost: 250
+  Demo -> Proposal: 200
+  Demo -> Nurture: 100
+  Demo -> Lost: 150
+  Proposal -> Won: 80
+  Proposal -> Demo: 50
+  Proposal -> Legal: 10
+  Proposal -> Lost: 60
+  cost Lead: 5
+  cost Nurture: 1.50
+  cost Demo: 80
+  cost Proposal: 200
+  value Won: 1500
+  leads Proposal: 25
+  leads Lead: 1000
+  leads Demo: 40
+  """
+
+test "forecast has a row for each stage with leads, and a total" with scenarios {
+  with_tool(() => {
+    expect run_command("forecast -", input: pipeline) == printed("""
+      Warning: Legal has no recorded exits, so its leads count as stuck.
+
+      What becomes of the leads that you have now:
+
+      From      Leads     Won    Lost  (stuck)    Revenue       Cost    Profit
+      Lead       1000   94.12  894.12    11.76  141176.47   96000.00  45176.47
+      Demo         40    8.35   30.60     1.05   12529.41    7975.00   4554.41
+      Proposal     25   11.31   12.28     1.41   16957.72    6246.09  10711.63
+      Total      1065  113.78  937.00    14.22  170663.60  110221.09  60442.51
+      """)
+    write_file("software", software)
+    expect run_command("forecast software") == run_command("forecast -", input: pipeline)
+  })
+}
+
+test "forecast rounds each row by itself, and needs a value for a profit" with scenarios {
+  with_tool(() => {
+    sources = """
+      outcome Won
+      outcome Lost
+      Lead -> Won: 1
+      Lead -> Lost: 1
+      Webinar -> Lead: 1
+      Referral -> Lead: 1
+      Laed -> Lost: 1
+      cost Lead: 2.50
+      leads Lead: 1
+      leads Webinar: 3
+      leads Referral: 0
+      """
+    expect run_command("forecast - --places 0", input: sources) == printed("""
+      Warning: no move leads to Laed, so check the spelling unless leads start there.
+
+      What becomes of the leads that you have now:
+
+      From     Leads  Won  Lost  (stuck)  Cost
+      Lead         1    1     0        0     3
+      Webinar      3    2     1        0     8
+      Total        4    2     2        0    10
+      """)
+  })
+}
+
+const chasing = """
+  outcome Big
+  outcome Small
+  outcome Lost
+  Lead -> Big: 1
+  Lead -> Small: 2
+  Lead -> Lost: 3
+  Lead -> Lead: 1
+  Trial -> Big: 1
+  Trial -> Chase: 1
+  Chase -> Chase: 4
+  cost Lead: 30
+  cost Chase: 1
+  cost Big: 10
+  value Big: 100
+  value Small: 20.50
+  leads Lead: 5
+  leads Trial: 3
+  """
+
+test "an endless cost makes the total's endless too" with scenarios {
+  with_tool(() => {
+    expect run_command("forecast - --exact", input: chasing) == printed("""
+      Warning: leads circle forever in Chase, so they count as stuck.
+
+      What becomes of the leads that you have now:
+
+      From   Leads  Big  Small  Lost  (stuck)  Revenue     Cost        Profit
+      Lead       5  5/6    5/3   5/2        0    235/2    550/3        -395/6
+      Trial      3  3/2      0     0      3/2      150  endless  endless loss
+      Total      8  7/3    5/3   5/2      3/2    535/2  endless  endless loss
+      """)
+  })
+}
+
+test "a value of 0 gives a profit, and the smallest loss has a minus sign" with scenarios {
+  with_tool(() => {
+    tiny = "outcome Won\nA -> Won: 1\ncost A: 0.001\nvalue Won: 0\nleads A: 1"
+    expect run_command("forecast -", input: tiny) == printed("""
+      What becomes of the leads that you have now:
+
+      From   Leads   Won  (stuck)  Revenue  Cost  Profit
+      A          1  1.00     0.00     0.00  0.00   -0.00
+      Total      1  1.00     0.00     0.00  0.00   -0.00
+      """)
+  })
+}
+
+test "forecast needs some leads, and takes no start or outcome" with scenarios {
+  with_tool(() => {
+    for input in [looping, "{looping}\nleads Demo: 0"] {
+      expect run_command("forecast -", input: input)
+        == refused(1, "no stage has more than 0 leads. Add a line such as 'leads Demo: 40'")
+    }
+
+    reason = "forecast counts all of your leads and outcomes, so it can't take"
+    expect run_command("forecast - --from Demo", input: pipeline) == refused(2, "{reason} --from")
+    expect run_command("forecast looping --outcome x") == refused(2, "{reason} --outcome")
+    expect run_command("--outcome Won --from x forecast looping")
+      == refused(2, "{reason} --from or --outcome")
+  })
+}
+
 fn answered(verdict: Str) -> CommandResult {
   printed("Today, 33.33% of leads from Lead end in Won, at a cost of 72.00 each.\n{verdict}")
 }
@@ -437,7 +571,7 @@ test "a bad funnel exits with 1, and a bad request with 2" with scenarios {
 test "every command refuses a value for a stage, by its line" with scenarios {
   with_tool(() => {
     input = "outcome Won\nLead -> Demo: 4\nDemo -> Won: 1\nleads Lead: 10\nvalue Demo: 500\n"
-    for command in ["solve -", "steps -", "target - --step Lead->Demo --share 1%"] {
+    for command in ["solve -", "steps -", "target - --step Lead->Demo --share 1%", "forecast -"] {
       expect run_command(command, input: input)
         == refused(1, "line 5: this name is a stage, and only an outcome can have a value")
     }

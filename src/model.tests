@@ -184,3 +184,43 @@ pub fn written(amount: Amount?) -> Text {
     none => "-"
   }
 }
+
+// What becomes of some leads. `ended` has a number for each outcome, and then those that are stuck.
+pub data Tally { leads: Integer, ended: List<Fraction>, revenue: Fraction, cost: Amount }
+
+// Follows the leads of each of these stages in turn, at the model's rates, and adds them up.
+pub fn Drawing.tally(self, plain: Model, stages: [Size]) -> Tally {
+  var sum = Tally {
+    leads: Integer.from_int(0),
+    ended: List.filled(@outcome_count + 1, fraction.zero()),
+    revenue: fraction.zero(),
+    cost: :finite(fraction.zero()),
+  }
+
+  for stage in stages {
+    leads = @leads_in(stage) else continue
+    count = fraction.whole(leads)
+    tour = plain.tour(stage)
+    sum.leads = sum.leads.add(leads)
+    sum.cost = plus(sum.cost, times(tour.cost(), :finite(count)))
+    for end, edit ended in sum.ended {
+      share = if end < @outcome_count { tour.share(end) } else { tour.stuck_share() }
+      ended = ended.add(share.mul(count)).in_lowest_terms()
+    }
+  }
+
+  for outcome in 0..@outcome_count {
+    if @value_of(outcome) is some(value) {
+      sum.revenue = sum.revenue.add(value.mul(sum.ended[outcome]))
+    }
+  }
+
+  sum
+}
+
+pub fn Drawing.stages(self) -> List<Size> { List.filled_by(@stage_count, at => @stage(at)) }
+
+// Returns none for an endless loss.
+pub fn Tally.profit(self) -> Fraction? {
+  if @cost is :finite(cost) { @revenue.sub(cost) } else { none }
+}

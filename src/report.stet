@@ -1,6 +1,7 @@
 // Lays out the answers as text.
 import unicode
 import ./fixes { Goal, Score }
+import ./forecast { Forecast }
 import ./fraction { Fraction }
 import ./funnel { Funnel, Step }
 import ./outlook { Outlook }
@@ -73,6 +74,38 @@ fn visits_table(funnel: Funnel, found: Outlook, style: Style) -> Text {
   }
 
   table(rows)
+}
+
+// Shows what becomes of the leads in each stage that has some, and then of them all.
+pub fn pipeline(funnel: Funnel, style: Style) -> Text {
+  var header: List<Text> = ["From", "Leads"]
+  header.extend(funnel.places[..funnel.outcome_count].map(outcome => outcome.name))
+  header.push("(stuck)")
+  if funnel.has_values() {
+    header.extend(["Revenue", "Cost", "Profit"])
+  } else {
+    header.push("Cost")
+  }
+
+  stages = forecast.stages_with_leads(funnel)
+  var rows: List<List<Text>> = [header]
+  for at, expected in forecast.by_stage(funnel, stages) {
+    rows.push(forecast_row(funnel, funnel.name(stages[at]), expected, style))
+  }
+
+  rows.push(forecast_row(funnel, "Total", forecast.total(funnel), style))
+  "What becomes of the leads that you have now:\n\n{table(rows)}"
+}
+
+fn forecast_row(funnel: Funnel, name: Str, expected: Forecast, style: Style) -> List<Text> {
+  var row: List<Text> = [name, "{expected.leads}"]
+  row.extend(style.expected(expected.shares, expected.leads))
+  row + if funnel.has_values() { money(expected, style) } else { [style.amount(expected.cost)] }
+}
+
+// Returns the cells under Revenue, Cost and Profit.
+fn money(expected: Forecast, style: Style) -> List<Text> {
+  [style.number(expected.revenue), style.amount(expected.cost), style.profit(expected.profit())]
 }
 
 // Shows what each step would be worth if its rate alone moved by `points` the way that helps.

@@ -1,5 +1,5 @@
 // These tests read what's printed for generated funnels, and compare it with the exact model.
-import ./model { Drawing, Model, Pick, Tour, written }
+import ./model { Drawing, Model, Pick, Tally, Tour, written }
 import ./notation
 
 // Returns the rows below the header that begins with this word, with one space between cells.
@@ -363,6 +363,58 @@ test "a printed share meets the target exactly if the true one does" (
     for rounding in [Round.floor, Round.ceiling] {
       aim = percent_of(Style.rounded(aim_places).percent(near, rounding))
       expect_shares_agree(drawing, goal, step, aim, places)
+    }
+  }
+}
+
+// Returns the name and the figures that the model gives each row of a forecast.
+fn Drawing.forecast_rows(self) -> List<(Text, Tally)> {
+  plain = @model()
+  stocked = @stages().filter(stage => @leads_in(stage) is some(count) and not count.is_zero())
+  stocked.map(stage => (@name(stage), @tally(plain, [stage])))
+    + [("Total", @tally(plain, @stages()))]
+}
+
+fn Tally.money(self) -> Text {
+  "{@revenue.exact_text()} {written(@cost)} {@profit()?.exact_text() else "endless loss"}"
+}
+
+test "each row of a forecast has the model's figures" (drawing: Drawing) {
+  has_value = drawing.text().contains("value ")
+  rows = drawing.forecast_rows().map(((name, tally)) => {
+    "{name} {tally.leads} {tally.ended.map(count => count.exact_text()).join(" ")} "
+      + if has_value { tally.money() } else { written(tally.cost) }
+  })
+
+  expect rows_below("From", pipeline(drawing.funnel(), :exact)) == rows
+}
+
+test "a forecast's printed numbers add up to its leads, by largest remainder" (
+  drawing: Drawing,
+  places: Places,
+) {
+  lines = rows_below("From", pipeline(drawing.funnel(), :rounded(places)))
+  digit = fraction.ratio(1, 10.pow(places))
+  for at, (_, tally) in drawing.forecast_rows() {
+    cells = lines[at].words().list()
+    var left = fraction.parse_decimal(cells[1]) else panic("the leads are a number")
+    var raised = List<(Int, Fraction)>(), kept = List<(Int, Fraction)>()
+    for end, exact in tally.ended {
+      printed = fraction.parse_decimal(cells[2 + end]) else panic("it's a number with no sign")
+      left = left.sub(printed)
+      expect printed.sub(digit).compare(exact) < 0 and printed.add(digit).compare(exact) > 0
+      if printed.compare(exact) > 0 {
+        raised.push((end, exact.sub(printed).add(digit)))
+      } else {
+        kept.push((end, exact.sub(printed)))
+      }
+    }
+
+    expect left.is_zero()
+    for (up, larger) in raised {
+      for (down, smaller) in kept {
+        expect larger.compare(smaller) > 0 or (larger.compare(smaller) == 0 and up < down)
+      }
     }
   }
 }

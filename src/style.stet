@@ -1,5 +1,6 @@
 // Writes exact figures for people to read. This is the only place where anything is rounded.
 import big { Integer }
+import ./forecast { Profit }
 import ./fraction { Fraction }
 import ./outlook { Amount }
 import ./shares { Shares }
@@ -58,6 +59,13 @@ pub fn Style.amount(self, amount: Amount?) -> Text {
     some(:finite(value)) => @number(value)
     some(:endless) => "endless"
     none => "-"
+  }
+}
+
+pub fn Style.profit(self, profit: Profit) -> Text {
+  match profit {
+    :finite(value) => @number(value)
+    :endless_loss => "endless loss"
   }
 }
 
