@@ -206,7 +206,7 @@ fn try_moving(funnel: Funnel, goal: Goal, step: Step, points: Fraction, today: S
 }
 
 // The rate goes up by `points`, or else to 1.
-fn raise(rate: Fraction, points: Fraction) -> Fraction {
+pub fn raise(rate: Fraction, points: Fraction) -> Fraction {
   claim {
     top = rate.top() * points.bottom() + points.top() * rate.bottom()
     bottom = rate.bottom() * points.bottom()
@@ -220,7 +220,7 @@ fn raise(rate: Fraction, points: Fraction) -> Fraction {
 }
 
 // The rate goes down by `points`, or else to 0.
-fn lower(rate: Fraction, points: Fraction) -> Fraction {
+pub fn lower(rate: Fraction, points: Fraction) -> Fraction {
   claim {
     top = rate.top() * points.bottom() - points.top() * rate.bottom()
     result.equals(max(top, 0), rate.bottom() * points.bottom())

@@ -10,6 +10,13 @@ pub data Forecast { leads: Integer, shares: Shares, revenue: Fraction, cost: Amo
 
 pub type Profit = finite(Fraction) | endless_loss
 
+// An endless loss is worse than any other, and ties with itself.
+pub fn Profit.beats(self, other: Profit) -> Bool {
+  :finite(own) = self else return false
+  :finite(others) = other else return true
+  own.compare(others) > 0
+}
+
 pub fn Forecast.profit(self) -> Profit {
   match @cost {
     :finite(cost) => :finite(@revenue.sub(cost))
