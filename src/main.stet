@@ -33,10 +33,12 @@ type Command =
   | solve(file: cli.FileOrDash)  // show each stage's eventual outcomes, visits and cost
   | steps(file: cli.FileOrDash, StepsOptions)  // rank the value of raising or cutting each rate
   | target(file: cli.FileOrDash, TargetOptions)  // find the rate that one step needs for a target
-  | forecast(file: cli.FileOrDash)  // show what the leads that you have now will bring in and cost
+  // show what your leads will bring in (takes no --from or --outcome)
+  | forecast(file: cli.FileOrDash)
 
 data StepsOptions {
   by: Percent?,  // how many points to move each rate, the way that helps (default: 1%)
+  profit: Bool,  // rank by the profit of the leads that you have now (takes no --from or --outcome)
 }
 
 StepsOptions is cli.Cli { by as "--by PERCENT" }
@@ -98,14 +100,25 @@ fn refuse_goal(options: Options, request: Str) {
   )
 }
 
-fn require_leads(funnel: Funnel) {
+fn require_lines(funnel: Funnel, needs_value: Bool) {
+  var lacks = List<Text>(), lines = List<Text>()
   if forecast.stages_with_leads(funnel).is_empty() {
-    fail Failure.bad_funnel("no stage has more than 0 leads. Add a line such as 'leads Demo: 40'")
+    lacks.push("no stage has more than 0 leads")
+    lines.push("a line such as 'leads Demo: 40'")
   }
+
+  if needs_value and not funnel.has_values() {
+    lacks.push("no outcome has a value")
+    lines.push("a line such as 'value Won: 1500'")
+  }
+
+  if lacks.is_empty() { return }
+  fail Failure.bad_funnel("{lacks.join(", and ")}. Add {lines.join(", and ")}")
 }
 
 fn run(options: Options) {
   if options.command is :forecast(_) { refuse_goal(options, "forecast") }
+  if options.command is :steps(_, steps) and steps.profit { refuse_goal(options, "--profit") }
 
   (:solve(file) | :steps(file, _) | :target(file, _) | :forecast(file)) = options.command
   funnel = read_funnel(file)
@@ -116,12 +129,16 @@ fn run(options: Options) {
 
   answer = match options.command {
     :solve(_) => report.solution(funnel, goal, style)
+    :steps(_, steps) if steps.profit => {
+      require_lines(funnel, needs_value: true)
+      report.profit_steps(funnel, steps.by else percent.one_point(), style)
+    }
     :steps(_, steps) => report.steps(funnel, goal, steps.by else percent.one_point(), style)
     :target(_, target) => {
       report.verdict(funnel, goal, find_step(funnel, target.step), target.share, style)
     }
     :forecast(_) => {
-      require_leads(funnel)
+      require_lines(funnel, needs_value: false)
       report.pipeline(funnel, style)
     }
   }

@@ -396,6 +396,104 @@ test "forecast needs some leads, and takes no start or outcome" with scenarios {
   })
 }
 
+test "steps --profit ranks every move by the total profit" with scenarios {
+  with_tool(() => {
+    expect run_command("steps - --profit", input: pipeline) == printed("""
+      Warning: Legal has no recorded exits, so its leads count as stuck.
+
+      Today, your leads bring a profit of 60442.51.
+      With one rate moved by 1% the way that pays, best first:
+
+      Step                 Rate  New rate    Revenue       Cost    Profit      Gain
+      Proposal -> Won    40.00%    41.00%  174550.50  109985.31  64565.19  +4122.68
+      Proposal -> Lost   30.00%    29.00%  173425.00  110424.01  63001.00  +2558.49
+      Demo -> Proposal   44.44%    45.44%  174507.77  111594.91  62912.86  +2470.35
+      Proposal -> Demo   25.00%    24.00%  172040.96  109656.94  62384.02  +1941.52
+      Proposal -> Legal   5.00%     4.00%  172697.32  110370.54  62326.78  +1884.27
+      Demo -> Lost       33.33%    32.33%  173413.52  111269.10  62144.42  +1701.91
+      Demo -> Nurture    22.22%    21.22%  172616.56  110835.39  61781.17  +1338.66
+      Lead -> Demo       40.00%    41.00%  174048.20  112352.96  61695.24  +1252.74
+      Lead -> Lost       30.00%    29.00%  173052.63  111761.02  61291.61   +849.10
+      Lead -> Nurture    30.00%    29.00%  172147.37  111120.75  61026.62   +584.11
+      Nurture -> Lead    37.50%    38.50%  171350.40  110688.12  60662.28   +219.77
+      Nurture -> Lost    62.50%    61.50%  171350.40  110688.12  60662.28   +219.77
+      """)
+  })
+}
+
+test "steps --profit cuts a costly way to win, and opens no costly trap" with scenarios {
+  with_tool(() => {
+    visits = """
+      outcome Won
+      outcome Lost
+      Lead -> Won: 2
+      Lead -> Visit: 3
+      Lead -> Lost: 5
+      Lead -> Chase: 0
+      Visit -> Won: 1
+      Visit -> Lost: 1
+      Visit -> Visit: 2
+      Chase -> Chase: 1
+      cost Visit: 40
+      cost Chase: 1
+      value Won: 100
+      leads Lead: 100
+      """
+    expect run_command("steps - --profit --by 10%", input: visits) == printed("""
+      Warning: leads circle forever in Chase, so they count as stuck.
+
+      Today, your leads bring a profit of 1100.00.
+      With one rate moved by 10% the way that pays, best first:
+
+      Step               Rate  New rate  Revenue     Cost   Profit      Gain
+      Lead -> Won      20.00%    30.00%  4312.50  2100.00  2212.50  +1112.50
+      Visit -> Won     25.00%    35.00%  3852.94  2117.65  1735.29   +635.29
+      Lead -> Visit    30.00%    20.00%  3285.71  1600.00  1685.71   +585.71
+      Visit -> Visit   50.00%    40.00%  3500.00  2000.00  1500.00   +400.00
+      Lead -> Lost     50.00%    40.00%  4200.00  2880.00  1320.00   +220.00
+      Visit -> Lost    25.00%    15.00%  3961.54  2769.23  1192.31    +92.31
+      Lead -> Chase     0.00%     0.00%  3500.00  2400.00  1100.00      0.00
+      Chase -> Chase  100.00%   100.00%  3500.00  2400.00  1100.00      0.00
+      """)
+  })
+}
+
+test "steps --profit ranks nothing if today's cost is endless" with scenarios {
+  with_tool(() => {
+    expect run_command("steps - --profit", input: chasing) == printed("""
+      Warning: leads circle forever in Chase, so they count as stuck.
+
+      Today, your leads have an endless cost, so no step can be ranked.
+      """)
+  })
+}
+
+test "steps --profit needs leads and a value, and takes no start or outcome" with scenarios {
+  with_tool(() => {
+    expect run_command("steps - --profit", input: "{looping}\nvalue Won: 5\nleads Demo: 0")
+      == refused(1, "no stage has more than 0 leads. Add a line such as 'leads Demo: 40'")
+    expect run_command("steps - --profit", input: "{looping}\nleads Demo: 1")
+      == refused(1, "no outcome has a value. Add a line such as 'value Won: 1500'")
+    expect run_command("steps looping --profit") == refused(
+      1,
+      "no stage has more than 0 leads, and no outcome has a value. "
+        + "Add a line such as 'leads Demo: 40', and a line such as 'value Won: 1500'",
+    )
+
+    option = each("--from", "--outcome")
+    expect run_command("steps - --profit {option} Won", input: pipeline)
+      == refused(2, "--profit counts all of your leads and outcomes, so it can't take {option}")
+  })
+}
+
+test "the help has the lines, the command and the option for money" with scenarios {
+  with_tool(() => {
+    help = run_command("--help").stdout
+    expect ["value Won: 1500", "leads Demo: 40", "forecast FILE"].all(text => help.contains(text))
+    expect run_command("steps --help").stdout.contains("--profit")
+  })
+}
+
 fn answered(verdict: Str) -> CommandResult {
   printed("Today, 33.33% of leads from Lead end in Won, at a cost of 72.00 each.\n{verdict}")
 }

@@ -5,6 +5,7 @@ import ./forecast { Forecast }
 import ./fraction { Fraction }
 import ./funnel { Funnel, Step }
 import ./outlook { Outlook }
+import ./payoffs
 import ./percent { Percent }
 import ./rates
 import ./strays
@@ -140,6 +141,28 @@ pub fn steps(funnel: Funnel, goal: Goal, points: Percent, style: Style) -> Text 
 
   "Today, {describe(funnel, goal, today, style, :half_up)}.\n"
     + "With one rate moved by {points} the way that helps, best first:\n\n{table(rows)}"
+}
+
+// Shows the profit of all the leads if each rate alone moved by `points` the way that pays.
+pub fn profit_steps(funnel: Funnel, points: Percent, style: Style) -> Text {
+  ranking = payoffs.ranked(funnel, points.share)
+    else return "Today, your leads have an endless cost, so no step can be ranked.\n"
+
+  var rows: List<List<Text>> = [["Step", "Rate", "New rate", "Revenue", "Cost", "Profit", "Gain"]]
+  for payoff in ranking.payoffs {
+    var row: List<Text> = [
+      step_name(funnel, payoff.step),
+      style.percent(payoff.rate),
+      style.percent(payoff.new_rate),
+    ]
+
+    row.extend(money(payoff.moved, style))
+    row.push(style.gain(payoff.profit.sub(ranking.today)))
+    rows.push(row)
+  }
+
+  "Today, your leads bring a profit of {style.number(ranking.today)}.\n"
+    + "With one rate moved by {points} the way that pays, best first:\n\n{table(rows)}"
 }
 
 // Says what one step's rate has to be for the goal's share to reach `wanted`.

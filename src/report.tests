@@ -418,3 +418,53 @@ test "a forecast's printed numbers add up to its leads, by largest remainder" (
     }
   }
 }
+
+// Returns the model's new rate for a step, and what all the leads then come to.
+fn Drawing.paying_rate(self, step: Step, points: Fraction) -> (Fraction, Tally) {
+  plain = @model()
+  var higher = plain.rates[step.from][step.to].add(points)
+  var lower = plain.rates[step.from][step.to].sub(points)
+  if not higher.is_from_zero_to_one() { higher = fraction.one() }
+  if not lower.is_from_zero_to_one() { lower = fraction.zero() }
+
+  raised = @tally(plain.with_rate(step.from, step.to, higher), @stages())
+  lowered = @tally(plain.with_rate(step.from, step.to, lower), @stages())
+  if_lowered = lowered.profit() else return (higher, raised)
+  if_raised = raised.profit() else return (lower, lowered)
+  if if_raised.compare(if_lowered) >= 0 { (higher, raised) } else { (lower, lowered) }
+}
+
+test "steps by profit has the model's figures, best first, and none is below today's" (
+  drawing: Drawing,
+  points: Points,
+) {
+  text = profit_steps(drawing.funnel(), percent_of("{points}%"), :exact)
+  plain = drawing.model()
+  today = drawing.tally(plain, drawing.stages()).profit() else {
+    expect text == "Today, your leads have an endless cost, so no step can be ranked.\n"
+    return
+  }
+
+  var listed = List<Step>()
+  for (from, to, _) in drawing.listed_moves() { listed.push_unique(Step { from, to }) }
+
+  var rows = List<Text>(), profits = List<Fraction>()
+  for step in listed {
+    (new_rate, tally) = drawing.paying_rate(step, fraction.ratio(points, 100))
+    profit = tally.profit() else panic("no row has an endless loss")
+    expect profit.compare(today) >= 0
+    cells = [
+      plain.rates[step.from][step.to].exact_text(),
+      new_rate.exact_text(),
+      tally.money(),
+      (if profit.compare(today) > 0 { "+" } else { "" }) + profit.sub(today).exact_text(),
+    ]
+
+    rank = profits.count(earlier => earlier.compare(profit) >= 0)
+    rows.insert(rank, "{drawing.name(step.from)} -> {drawing.name(step.to)} {cells.join(" ")}")
+    profits.push(profit)
+  }
+
+  expect text.starts_with("Today, your leads bring a profit of {today.exact_text()}.\n")
+  expect rows_below("Step", text) == rows
+}

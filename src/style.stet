@@ -62,6 +62,11 @@ pub fn Style.amount(self, amount: Amount?) -> Text {
   }
 }
 
+// A change in a sum of money has a sign unless it's exactly 0.
+pub fn Style.gain(self, difference: Fraction) -> Text {
+  "{if fraction.is_positive(difference.numerator) { "+" } else { "" }}{@number(difference)}"
+}
+
 pub fn Style.profit(self, profit: Profit) -> Text {
   match profit {
     :finite(value) => @number(value)

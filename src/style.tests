@@ -21,6 +21,10 @@ expect usual.change(ratio(-1, 1_000_000)) == "-0.00 pt"
 expect usual.change(ratio(0, 1)) == "0.00 pt"
 expect Style.exact.change(ratio(-1, 80)) == "-1/80"
 
+expect usual.gain(ratio(1, 1000)) == "+0.00"
+expect usual.gain(ratio(0, 1)) == "0.00"
+expect Style.exact.gain(ratio(2, 6)) == "+1/3"
+
 fn shares_of(won: Int, lost: Int, stuck: Int) -> Shares {
   text = "outcome Won\noutcome Lost\nA -> Won: {won}\nA -> Lost: {lost}\nA -> B: {stuck}"
   Outlook.from_stage(notation.parse(text), 2).shares
