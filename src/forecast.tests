@@ -4,8 +4,8 @@ import ./notation
 // Gives the leads, the revenue, the cost and the profit of them all.
 fn summary(lines: Str) -> Text {
   all = total(notation.parse("outcome Won\nA -> Won: 0\n{lines.replace(";", "\n")}"))
-  profit = if all.profit() is :finite(value) { value.exact_text() } else { "endless loss" }
-  "{all.leads} {all.revenue.exact_text()} {written(all.cost)} {profit}"
+  profit = if all.money.profit() is :finite(value) { value.exact_text() } else { "endless loss" }
+  "{all.leads} {all.money.revenue.exact_text()} {written(all.money.cost)} {profit}"
 }
 
 test "a lead pays for the stage that it's in, and for its outcome" {
@@ -27,11 +27,11 @@ test "the total is the sum of the stages' forecasts" (drawing: Drawing) {
   var leads = Integer.from_int(0), revenue = fraction.zero(), costs = List<Amount>()
   for row in by_stage(read, stages_with_leads(read)) {
     leads = leads.add(row.leads)
-    revenue = revenue.add(row.revenue)
-    costs.push(row.cost)
+    revenue = revenue.add(row.money.revenue)
+    costs.push(row.money.cost)
   }
 
   all = total(read)
-  expect all.leads == leads and all.revenue.compare(revenue) == 0
-  expect written(all.cost) == written(model.total(costs))
+  expect all.leads == leads and all.money.revenue.compare(revenue) == 0
+  expect written(all.money.cost) == written(model.total(costs))
 }

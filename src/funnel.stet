@@ -27,6 +27,11 @@ pub data Funnel { places: List<Place>, outcome_count: Size, moves: List<Move> }
 pub spec fn Funnel.count(self, from: Int, to: Int) -> Int { count_among(@moves, from, to) }
 pub spec fn Funnel.exits(self, from: Int) -> Int { exits_among(@moves, from) }
 
+// For claims: the number on a stage's `leads` line, or else 0.
+pub spec fn Funnel.listed_leads(self, stage: Int) -> Int {
+  if 0 <= stage < @places.size and @places[stage].leads is some(count) { count.value() } else { 0 }
+}
+
 pub spec fn count_among(moves: [Move], from: Int, to: Int) -> Int {
   claim result >= 0
 
@@ -51,6 +56,8 @@ pub fn Funnel.is_outcome(self, place: Size) -> Bool { place < @outcome_count }
 pub fn Funnel.has_values(self) -> Bool { @places.any(place => place.value is not none) }
 
 pub fn Funnel.leads_in(self, stage: Size) -> Integer {
+  claim result.value() == @listed_leads(stage)
+
   @places[stage].leads else Integer.from_int(0)
 }
 

@@ -221,12 +221,33 @@ pub fn Outlook.cost(self, funnel: Funnel) -> Amount {
   :finite(Fraction(total.numerator, total.denominator.mul(@journey.leads)))
 }
 
+// Adds up each of the first `size` places' values, times its arrivals.
+pub spec fn takings(places: [Place], arrivals: [Integer], size: Int) -> Bill {
+  claim result.bottom > 0
+
+  if size <= 0 or size > places.size or size > arrivals.size { return Bill { top: 0, bottom: 1 } }
+  before = takings(places, arrivals, size - 1)
+  value = places[size - 1].value else return before
+  Bill {
+    top: before.top * value.bottom() + value.top() * arrivals[size - 1].value() * before.bottom,
+    bottom: before.bottom * value.bottom(),
+  }
+}
+
 // What the average lead brings. Stuck leads bring nothing, and nor does an outcome with no value.
 pub fn Outlook.revenue(self, funnel: Funnel) -> Fraction {
   require @journey.arrivals.size == funnel.places.size
+  claim {
+    earned = takings(funnel.places, @journey.arrivals, funnel.outcome_count)
+    result.equals(earned.top, earned.bottom * @journey.leads.value())
+  }
 
   var total = fraction.zero()
   for outcome in 0..funnel.outcome_count {
+    spec earned = takings(funnel.places, @journey.arrivals, outcome)
+
+    invariant total.equals(earned.top, earned.bottom)
+
     value = funnel.places[outcome].value else continue
     total = total.add(value.mul(fraction.whole(@journey.arrivals[outcome])))
   }

@@ -2,19 +2,13 @@
 // comes from solving the changed funnel afresh.
 import cores
 import ./fixes { lower, raise }
-import ./forecast { Forecast }
+import ./forecast { Money }
 import ./fraction { Fraction }
 import ./funnel { Funnel, Step }
 import ./rates
 
-// `moved` is the forecast at the new rate, and `profit` is its profit.
-pub data Payoff {
-  step: Step,
-  rate: Fraction,
-  new_rate: Fraction,
-  moved: Forecast,
-  profit: Fraction,
-}
+// `moved` and `profit` are for all of the leads, at the new rate.
+pub data Payoff { step: Step, rate: Fraction, new_rate: Fraction, moved: Money, profit: Fraction }
 
 // `today` is the profit with no rate moved.
 pub data Ranking { today: Fraction, payoffs: List<Payoff> }
@@ -22,23 +16,99 @@ pub data Ranking { today: Fraction, payoffs: List<Payoff> }
 // Moves each step's rate in turn by `points`, the way that pays. The best comes first, and ties
 // stay in the funnel's order. Returns none if today's cost is endless.
 pub fn ranked(funnel: Funnel, points: Fraction) -> Ranking? {
-  :finite(today) = forecast.total(funnel).profit() else return none
-  var payoffs = cores.map(funnel.moves, move => try_moving(funnel, move.step, points, today))
-  payoffs.sort_with((a, b) => a.profit.compare(b.profit) > 0)
+  claim (result is none) == (forecast.total(funnel).money.cost is :endless)
+  claim if result is some(ranking) {
+    forecast.total(funnel).money.profit() is :finite(today) and ranking.today == today
+  }
+
+  // No payoff has less profit than today.
+  claim if result is some(ranking) {
+    every payoff in ranking.payoffs { ranking.today.at_most(payoff.profit) }
+  }
+
+  claim if result is some(ranking) and can_be_compared(ranking.payoffs) {
+    is_best_first(ranking.payoffs)
+  }
+
+  // There's a payoff for every move and no other, with that move's own figures.
+  claim if result is some(ranking) {
+    ranking.payoffs.size == funnel.moves.size
+      and (every move in funnel.moves {
+        any payoff in ranking.payoffs { payoff.step == move.step }
+      })
+      and (every payoff in ranking.payoffs {
+        any move in funnel.moves { payoff.step == move.step }
+      })
+  }
+
+  claim if result is some(ranking) {
+    every payoff in ranking.payoffs {
+      payoff == try_moving(funnel, payoff.step, points, ranking.today)
+    }
+  }
+
+  :finite(today) = forecast.total(funnel).money.profit() else return none
+  var payoffs = try_each(funnel, points, today)
+  sort_best_first(edit payoffs)
   Ranking { today, payoffs }
+}
+
+fn try_each(funnel: Funnel, points: Fraction, today: Fraction) -> List<Payoff> {
+  claim result.size == funnel.moves.size
+  claim every at, payoff in result {
+    payoff.step == funnel.moves[at].step and today.at_most(payoff.profit)
+  }
+
+  claim every at, payoff in result {
+    payoff == try_moving(funnel, funnel.moves[at].step, points, today)
+  }
+
+  cores.map(funnel.moves, move => try_moving(funnel, move.step, points, today))
+}
+
+// This only leaves out profits whose products would have too many digits to fit in memory.
+pub spec fn can_be_compared(payoffs: [Payoff]) -> Bool {
+  every a in payoffs {
+    every b in payoffs { pays_more(a, b) returns _ }
+  }
+}
+
+pub spec fn is_best_first(payoffs: [Payoff]) -> Bool {
+  every later in 0..payoffs.size {
+    every earlier in 0..later { payoffs[later].profit.at_most(payoffs[earlier].profit) }
+  }
+}
+
+fn sort_best_first(edit payoffs: List<Payoff>) {
+  claim is_permutation(payoffs, old payoffs)
+  claim if can_be_compared(old payoffs) { is_best_first(payoffs) }
+
+  prove every a in payoffs {
+    every b in payoffs {
+      every c in payoffs {
+        if a.profit.at_most(b.profit) and b.profit.at_most(c.profit) { a.profit.at_most(c.profit) }
+      }
+    }
+  }
+
+  payoffs.sort_with((a, b) => pays_more(a, b))
+}
+
+fn pays_more(a: Payoff, b: Payoff) -> Bool {
+  claim result == not a.profit.at_most(b.profit)
+
+  a.profit.compare(b.profit) > 0
 }
 
 fn try_moving(funnel: Funnel, step: Step, points: Fraction, today: Fraction) -> Payoff {
   require points.is_from_zero_to_one()
+  claim result.step == step and rates.is_rate_of(funnel, step, result.rate)
+  claim today.at_most(result.profit)
+  claim (result.new_rate, result.moved) == way_that_pays(funnel, step, result.rate, points)
+  claim result.moved.profit() is :finite(profit) and result.profit == profit
 
   rate = rates.rate_of(funnel, step)
-  raised = total_at(funnel, step, raise(rate, points))
-  lowered = total_at(funnel, step, lower(rate, points))
-  (new_rate, moved) = if lowered.profit().beats(raised.profit()) {
-    (lower(rate, points), lowered)
-  } else {
-    (raise(rate, points), raised)
-  }
+  (new_rate, moved) = way_that_pays(funnel, step, rate, points)
 
   // Between 0 and 1, the profit only rises or only falls with the rate. It may jump at 0 or 1, if
   // that closes a trap. But if that trap costs nothing, the profit is level at every other rate,
@@ -49,6 +119,31 @@ fn try_moving(funnel: Funnel, step: Step, points: Fraction, today: Fraction) -> 
   Payoff { step, rate, new_rate, moved, profit }
 }
 
-fn total_at(funnel: Funnel, step: Step, rate: Fraction) -> Forecast {
-  forecast.total(rates.with_rate(funnel, step, rate))
+// Returns the new rate, and the money at that rate.
+fn way_that_pays(
+  funnel: Funnel,
+  step: Step,
+  rate: Fraction,
+  points: Fraction,
+) -> (Fraction, Money) {
+  claim result.1 == money_at(funnel, step, result.0)
+
+  // The rate goes up, unless lowering it pays more.
+  claim {
+    up = raise(rate, points)
+    down = lower(rate, points)
+    is_cut = money_at(funnel, step, down).profit().beats(money_at(funnel, step, up).profit())
+    result.0 == if is_cut { down } else { up }
+  }
+
+  raised = money_at(funnel, step, raise(rate, points))
+  lowered = money_at(funnel, step, lower(rate, points))
+  if lowered.profit().beats(raised.profit()) { return (lower(rate, points), lowered) }
+  (raise(rate, points), raised)
+}
+
+fn money_at(funnel: Funnel, step: Step, rate: Fraction) -> Money {
+  claim result == forecast.total(rates.with_rate(funnel, step, rate)).money
+
+  forecast.total(rates.with_rate(funnel, step, rate)).money
 }

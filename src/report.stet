@@ -1,7 +1,7 @@
 // Lays out the answers as text.
 import unicode
 import ./fixes { Goal, Score }
-import ./forecast { Forecast }
+import ./forecast { Forecast, Money }
 import ./fraction { Fraction }
 import ./funnel { Funnel, Step }
 import ./outlook { Outlook }
@@ -101,12 +101,17 @@ pub fn pipeline(funnel: Funnel, style: Style) -> Text {
 fn forecast_row(funnel: Funnel, name: Str, expected: Forecast, style: Style) -> List<Text> {
   var row: List<Text> = [name, "{expected.leads}"]
   row.extend(style.expected(expected.shares, expected.leads))
-  row + if funnel.has_values() { money(expected, style) } else { [style.amount(expected.cost)] }
+  row
+    + if funnel.has_values() {
+      money_cells(expected.money, style)
+    } else {
+      [style.amount(expected.money.cost)]
+    }
 }
 
 // Returns the cells under Revenue, Cost and Profit.
-fn money(expected: Forecast, style: Style) -> List<Text> {
-  [style.number(expected.revenue), style.amount(expected.cost), style.profit(expected.profit())]
+fn money_cells(money: Money, style: Style) -> List<Text> {
+  [style.number(money.revenue), style.amount(money.cost), style.profit(money.profit())]
 }
 
 // Shows what each step would be worth if its rate alone moved by `points` the way that helps.
@@ -156,7 +161,7 @@ pub fn profit_steps(funnel: Funnel, points: Percent, style: Style) -> Text {
       style.percent(payoff.new_rate),
     ]
 
-    row.extend(money(payoff.moved, style))
+    row.extend(money_cells(payoff.moved, style))
     row.push(style.gain(payoff.profit.sub(ranking.today)))
     rows.push(row)
   }
