@@ -1,5 +1,7 @@
+import big { Integer }
 import ./fraction { ratio }
 import ./notation
+import ./sketches { Few, Sketch }
 
 // Gives each step with its new rate and its profit, for one lead in A and a win that's worth 10.
 fn ranking(lines: Str, points: Fraction) -> List<Text> {
@@ -37,3 +39,24 @@ test "an endless loss is worse than any other" {
 }
 
 expect ranking("A -> A: 1; A -> Won: 0; cost A: 1", ratio(1, 2)) == ["endless"]
+
+// Small counts and large moves often bring a rate to 0 or 1, where the profit can jump. Few stages
+// charge, so that many of the traps are free.
+test "no payoff is below today's, even where a rate opens or closes a trap" (
+  sketch: Sketch,
+  is_free: [Bool; 6],
+  value: Few,
+  leads: [Few; 4],
+) {
+  var read = sketch.funnel()
+  read.places[0].value = ratio(value, 1)
+  for at, edit place in read.places {
+    if is_free[at] { place.cost = fraction.zero() }
+    if at >= 2 { place.leads = Integer.from_int(leads[at - 2]) }
+  }
+
+  for quarters in 0..=4 {
+    found = ranked(read, ratio(quarters, 4)) else return
+    expect found.payoffs.all(payoff => payoff.profit.compare(found.today) >= 0)
+  }
+}
