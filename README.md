@@ -17,10 +17,16 @@ Write a text file with lines like these, in any order. A line that begins with #
     cost Demo: 80.50
     outcome Won
     outcome Lost
+    value Won: 1500
+    leads Demo: 40
 
-A move has the number of times that it was made, and a cost is for one visit. Any name that isn't
-an outcome is a stage. So a misspelled name makes a new stage, and every command warns of the stages
-that no move leads to, apart from the file's first stage and the one where your leads start:
+A move has the number of times that it was made, and a cost is for one visit. A value is what one
+lead brings by ending in that outcome, and `leads` is how many are in that stage now. Only `forecast`
+and `steps --profit` need those two.
+
+Any name that isn't an outcome is a stage. So a misspelled name makes a new stage, and every command
+warns of the stages that no move leads to, apart from the file's first stage, the one where your
+leads start, and any with a `leads` line:
 
     Warning: no move leads to Dmeo, so check the spelling unless leads start there.
 
@@ -68,6 +74,36 @@ share if no lead took the step, and if all did.
     Demo -> Proposal has to rise from 44.44% to 55.35% (+10.91 pt).
     Then 12.00% of leads from Lead end in Won, at a cost of 915.62 each.
 
+**`forecast`** says what the leads that you have now will bring in. Each still pays for its visit to
+the stage that it's in. Every row is rounded from its own exact figures, so a column may not add up
+as it's printed.
+
+    $ tmp/leads forecast examples/software.funnel
+    Warning: Legal has no recorded exits, so its leads count as stuck.
+
+    What becomes of the leads that you have now:
+
+    From      Leads     Won    Lost  (stuck)    Revenue       Cost    Profit
+    Lead       1000   94.12  894.12    11.76  141176.47   96000.00  45176.47
+    Demo         40    8.35   30.60     1.05   12529.41    7975.00   4554.41
+    Proposal     25   11.31   12.28     1.41   16957.72    6246.09  10711.63
+    Total      1065  113.78  937.00    14.22  170663.60  110221.09  60442.51
+
+**`steps --profit`** ranks the steps by that total profit. It tries each rate raised and lowered, and
+shows whichever pays more. So it may advise fewer wins, where they cost more than they bring.
+
+    $ tmp/leads steps examples/software.funnel --profit
+    Warning: Legal has no recorded exits, so its leads count as stuck.
+
+    Today, your leads bring a profit of 60442.51.
+    With one rate moved by 1% the way that pays, best first:
+
+    Step                 Rate  New rate    Revenue       Cost    Profit      Gain
+    Proposal -> Won    40.00%    41.00%  174550.50  109985.31  64565.19  +4122.68
+    Proposal -> Lost   30.00%    29.00%  173425.00  110424.01  63001.00  +2558.49
+    Demo -> Proposal   44.44%    45.44%  174507.77  111594.91  62912.86  +2470.35
+    …
+
 | Option | What it does |
 |-|-|
 | `--from STAGE` | Sets where leads start. The default is where the file's first move is from. |
@@ -75,21 +111,27 @@ share if no lead took the step, and if all did.
 | `--places N` | Prints N decimal places, and not 2. |
 | `--exact` | Prints fractions in lowest terms, with no rounding. |
 
+`forecast` and `steps --profit` count all of your leads and outcomes, so they refuse `--from` and
+`--outcome`.
+
 The file `-` is standard input. The exit code is 0 for any answer, including "not reachable", 1 for
-a mistake in the funnel, 2 for a bad option or an unreadable file, and 3 if output was lost. A
-closed pipe, as with `| head`, ends it quietly with 141.
+a mistake or a missing line in the funnel, 2 for a bad option or an unreadable file, and 3 if output
+was lost. A closed pipe, as with `| head`, ends it quietly with 141.
 
 There's no limit on counts or stages. With 30 stages that all lead to each other, the slowest
 command, `steps`, takes about a second on four cores, and with 50 about 20. With 200
 campaigns that feed one funnel it takes 6 seconds, and with 400 it takes 80. `solve` takes up to 45
-seconds and 1.7 GB for a chain of 800.
+seconds and 1.7 GB for a chain of 800. `steps --profit` takes about two thirds as long as plain
+`steps`, however many stages have leads, and `forecast` at most about as long as `solve`.
 
 ## How sure the answers are
-**Checked on every run.** The solver and the formula for a required rate aren't proved. The program
-tests their answers, and stops with an error if any of these fails:
+**Checked on every run.** The solver, the formula for a required rate, and that one way of moving a
+rate always pays as well as today aren't proved. The program tests its answers, and stops with an
+error if any of these fails:
 - The arrivals at each stage and outcome satisfy the flow equations exactly, and none is negative.
 - Solving the funnel again at a target's required rate gives exactly the target.
 - A target that's called out of reach isn't met at a rate of 0% or of 100%.
+- No row of `steps --profit` has less profit than today, or an endless loss.
 
 **Proved,** for every funnel, in each run that passes those checks and has enough memory. The proofs
 are about the figures, and stop where those are laid out as text.
@@ -101,13 +143,13 @@ are about the figures, and stop where those are laid out as text.
   its leads are in the stuck share. No recorded moves lead to an outcome from a stage that's counted
   as stuck.
 - *Stray stages.* A stage is on the list of those that no move leads to exactly if no other stage has
-  a move to it, and it's neither the funnel's first stage nor your start.
+  a move to it, it has no `leads` line, and it's neither the funnel's first stage nor your start.
 - *Visits and cost.* Finite visits are the sum of the arrivals at the stages, and a finite cost is
   the sum of each place's arrivals times its cost. The cost per outcome is that cost over the
   outcome's share. Total visits are endless exactly if some leads reach a stuck stage that has exits.
 - *Changing a rate.* The step gets the rate that was asked for, the stage's other exits keep their
   proportions, and the other stages, the outcomes and the costs are left alone.
-- *`steps`* has every move, best first. Each one's figures are those of the funnel with that rate
+- *Plain `steps`* has every move, best first. Each one's figures are those of the funnel with that rate
   raised, as far as 100%, or else lowered, as far as 0%. It's lowered exactly if raising it would
   lower the share, and no row's share is below today's.
 - *`target`* says "already met" exactly if today's share is enough.
@@ -119,6 +161,17 @@ are about the figures, and stop where those are laid out as text.
     the best. Any rate that it's said to need is below 0% or above 100%.
   - Today's share, the one after "Then" and the one that any rise gives are each rounded to at least
     the target exactly if they meet it.
+- *`forecast`* picks exactly the stages with more than 0 leads, in order.
+  - A stage's shares and cost are those above, for its own leads. Its revenue is the sum of each
+    outcome's arrivals times its value, and its profit is that less the cost. The loss is endless
+    exactly if the cost is.
+  - The Total has all of the leads. Its figures are those of leads from an added, free stage, which
+    sends each stage its own leads. That this comes to the sum of the rows is only tested.
+  - A row's rounded outcomes and stuck add up to exactly its leads, and each is off by less than one
+    in its last digit.
+- *`steps --profit`* has every move, best first, unless today's cost is endless. Each one's money is
+  the Total's with that rate raised, as far as 100%, or else lowered, as far as 0%. It's lowered
+  exactly if that gives more profit, where an endless loss is worse than any other.
 - *Reading.* A file is accepted only if every line is blank, is a comment, or passes the reader of
   single lines. Which lines that reader passes, and what it makes of them, is only tested.
 
@@ -135,6 +188,8 @@ The proofs that compare one rate with another are in src/proofs/, starting from 
     that an impossible target would need.
   - That the best share is printed below a target that's out of reach, and that the other shares in
     `target` are rounded half up wherever that keeps them on their side of it.
+  - That a forecast's Total is the sum of its rows, that its `--exact` numbers add up to its leads,
+    and that the rounded ones go by largest remainder, with ties to the first.
   - That each line of the file ends up in the funnel with its own names and number, in any order.
 - On generated files with up to seven stages: that the warning of stray stages comes last and names
   them in order, and that the first stage is where the file's first move is from.

@@ -257,6 +257,8 @@ test "the example gives the answers that README.md shows" with scenarios {
     expect run_command("steps software").stdout
       .contains("Demo -> Proposal   44.44%    45.44%  9.64%  +0.23 pt       1008.34")
     expect run_command("steps software").stdout.lines()[9].starts_with("Demo -> Lost ")
+    expect run_command("steps software --profit").stdout
+      .contains("Proposal -> Won    40.00%    41.00%  174550.50  109985.31  64565.19  +4122.68")
     expect run_command("target software --step Demo->Proposal --share 12%").stdout
       .contains("Demo -> Proposal has to rise from 44.44% to 55.35% (+10.91 pt).")
   })
