@@ -28,7 +28,10 @@ pub fn solve(equations: [List<Integer>], right_sides: [List<Integer>]) -> Soluti
 fn eliminate(edit rows: List<List<Integer>>) -> Integer {
   var determinant = Integer.from_int(1), last_pivots = List.filled(rows.size, Integer.from_int(1))
   for at in 0..rows.size {
-    pivot_row = rows[at].map(cell => divide_exactly(cell.mul(determinant), last_pivots[at]))
+    pivot_row = rows[at].map(cell => {
+      if cell.is_zero() { cell } else { divide_exactly(cell.mul(determinant), last_pivots[at]) }
+    })
+
     pivot = pivot_row[at]
     if not fraction.is_positive(pivot) { panic("every pivot is positive") }
 
