@@ -149,9 +149,9 @@ are about the figures, and stop where those are laid out as text.
   outcome's share. Total visits are endless exactly if some leads reach a stuck stage that has exits.
 - *Changing a rate.* The step gets the rate that was asked for, the stage's other exits keep their
   proportions, and the other stages, the outcomes and the costs are left alone.
-- *Plain `steps`* has every move, best first. Each one's figures are those of the funnel with that rate
-  raised, as far as 100%, or else lowered, as far as 0%. It's lowered exactly if raising it would
-  lower the share, and no row's share is below today's.
+- *Plain `steps`* has every move, best first. Each one's figures are those of the funnel with that
+  rate raised, as far as 100%, or else lowered, as far as 0%. It's lowered exactly if raising it
+  would lower the share, and no row's share is below today's.
 - *`target`* says "already met" exactly if today's share is enough.
   - A required rate lies between zero and one. So does the rounded rate that you're told, and that
     rate meets the target too. The share and the cost after "Then" are those of the unrounded rate.

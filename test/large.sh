@@ -31,7 +31,8 @@ test "$(grep -c -- '->' out)" = 398
 expect_line 'has to rise from 1/2 to 199/200'
 
 # With a lead in every stage, half of the 199 are won, and they make 1,333,300 visits in all.
-awk 'BEGIN { print "value Won: 10000"; for (k = 1; k < 200; k++) printf "leads S%d: 1\n", k }' >> ruin
+echo 'value Won: 10000' >> ruin
+awk 'BEGIN { for (k = 1; k < 200; k++) printf "leads S%d: 1\n", k }' >> ruin
 "$PROGRAM" forecast ruin --exact > out
 expect_line 'S100 1 1/2 1/2 0 5000 5000 0'
 expect_line 'Total 199 199/2 199/2 0 995000 666650 328350'
