@@ -1,7 +1,9 @@
 # Notes
 
 ## Open questions
-There are none.
+- Should `--csv` mark a name that begins with `=`, `+`, `-` or `@`? A spreadsheet may run it as a
+  formula, and may read a name such as `3-4` as a date. The usual cure is a `'` in front, but then
+  it isn't the name that the ordinary table shows. So names are written as they are.
 
 ## Rules that must always hold
 1. From every stage, the shares of all outcomes, including being stuck forever, add up to exactly
@@ -19,6 +21,9 @@ There are none.
 10. A forecast counts every lead once: each row's outcomes and stuck add up to exactly its leads, as
     printed too.
 11. No row of `steps --profit` has less profit than today.
+12. What I save with `--csv` opens as one table, and every row has as many cells as the header,
+    whatever my names are.
+13. Every name and figure in it is the one that the ordinary table shows, but for a gain's "%".
 
 ## Other rules that a user would notice
 - Names ignore case, the kind and number of spaces between words, and invisible characters other
@@ -45,7 +50,8 @@ There are none.
 - One warning, after the others, names the stages that no other stage has a move to, in the order of
   `solve`'s rows. A move with a count of 0 counts here. It may name true second sources.
 - Any line with an arrow is a move, so `cost Demo -> Won: 8` is one from a stage called "cost Demo".
-- Warnings come first in every command's output, and don't change the exit code.
+- Warnings come first in every command's output, and don't change the exit code. With `--csv` they
+  go to standard error, so that rules 3 and 8 hold and the file has only the table.
 - The cost per outcome is the cost of all leads divided among those that reach it, or "-" if none do.
 - When one rate changes, the stage's other exits shrink or grow in proportion to their counts. If it
   has no other recorded exit, the leads that don't take the step are stuck.
@@ -54,7 +60,8 @@ There are none.
   lower the wanted share, it lowers the rate by as many points instead, stopping at 0%.
 - `steps --profit` shows the raised rate unless the lowered one gives more profit. An endless loss is
   worse than any other. Steps with the same profit stay in the file's order.
-- If today's cost is endless, `steps --profit` says so, ranks nothing and exits with 0.
+- If today's cost is endless, `steps --profit` says so, ranks nothing and exits with 0. With `--csv`,
+  that sentence is an error, which follows the warnings, and it exits with 1.
 - `forecast` has a row for each stage with more than 0 leads, and always a Total. Its cost includes
   the outcomes' costs. With no `value` line, it has no Revenue or Profit.
 - If a row's cost is "endless", so is the Total's, and both profits are an "endless loss". A stage
@@ -62,6 +69,10 @@ There are none.
 - `forecast` and `--profit` refuse `--from` and `--outcome` with exit code 2, before the file is
   read. They exit with 1 if no stage has more than 0 leads, as `--profit` does with no `value` line.
   A refusal names each option to drop, or each line to add.
+- `--csv` is refused by `target`, and with `--exact`, with exit code 2 and before the file is read.
+  That comes before a refusal of `--from` or `--outcome`.
+- With `--csv`, "endless", "endless loss" and "-" stay as they are, and no gain at all is 0.00%. The
+  file is UTF-8, with no byte-order mark.
 - A target is a share of the leads from one starting stage that end in one outcome. There are no
   targets for cost.
 - A target is reachable even if the rate has to fall, and the answer says that it has to.
