@@ -7,7 +7,7 @@ import ./forecast
 import ./funnel { Funnel, Step }
 import ./notation
 import ./percent { Percent }
-import ./report
+import ./report { Layout }
 import ./style { Style }
 
 // Solves a sales funnel with return paths exactly. Its file has lines like these:
@@ -22,6 +22,7 @@ data Options {
   outcome: Text?,  // the outcome that you want (default: the first)
   places: u8 = 2,  // how many decimal places to print
   exact: Bool,     // print fractions, with no rounding
+  csv: Bool,       // print just the table, for a spreadsheet (not with target or --exact)
   command: Command,
 }
 
@@ -100,6 +101,16 @@ fn refuse_goal(options: Options, request: Str) {
   )
 }
 
+fn refuse_csv(options: Options) {
+  if options.command is :target(_, _) {
+    fail Failure.bad_request("target has no table, so it can't take --csv")
+  }
+
+  if options.exact {
+    fail Failure.bad_request("--csv can't take --exact, as a spreadsheet would read 1/2 as a date")
+  }
+}
+
 fn require_lines(funnel: Funnel, needs_value: Bool) {
   var lacks = List<Text>(), lines = List<Text>()
   if forecast.stages_with_leads(funnel).is_empty() {
@@ -116,7 +127,13 @@ fn require_lines(funnel: Funnel, needs_value: Bool) {
   fail Failure.bad_funnel("{lacks.join(", and ")}. Add {lines.join(", and ")}")
 }
 
+// A CSV file has only the table, so its warnings go to standard error.
+fn warn_aside(warnings: Str) {
+  if not warnings.is_empty() { io.print_error(warnings.trim_end()) }
+}
+
 fn run(options: Options) {
+  if options.csv { refuse_csv(options) }
   if options.command is :forecast(_) { refuse_goal(options, "forecast") }
   if options.command is :steps(_, steps) and steps.profit { refuse_goal(options, "--profit") }
 
@@ -126,24 +143,31 @@ fn run(options: Options) {
   outcome = if options.outcome is some(name) { find_outcome(funnel, name) } else { 0 }
   goal = Goal { start, outcome }
   style: Style = if options.exact { :exact } else { :rounded(options.places) }
+  layout: Layout = if options.csv { :csv } else { :text }
+  warnings = report.warnings(funnel, start)
 
   answer = match options.command {
-    :solve(_) => report.solution(funnel, goal, style)
+    :solve(_) => report.solution(funnel, goal, style, layout)
     :steps(_, steps) if steps.profit => {
       require_lines(funnel, needs_value: true)
-      report.profit_steps(funnel, steps.by else percent.one_point(), style)
+      report.profit_steps(funnel, steps.by else percent.one_point(), style, layout) catch e {
+        warn_aside(warnings)
+        fail Failure.bad_funnel(e.reason)
+      }
     }
-    :steps(_, steps) => report.steps(funnel, goal, steps.by else percent.one_point(), style)
+    :steps(_, steps) => report.steps(funnel, goal, steps.by else percent.one_point(), style, layout)
     :target(_, target) => {
       report.verdict(funnel, goal, find_step(funnel, target.step), target.share, style)
     }
     :forecast(_) => {
       require_lines(funnel, needs_value: false)
-      report.pipeline(funnel, style)
+      report.pipeline(funnel, style, layout)
     }
   }
 
-  io.with_stdout(print => print(report.warnings(funnel, start) + answer)) catch e {
+  if options.csv { warn_aside(warnings) }
+  output = if options.csv { answer } else { warnings + answer }
+  io.with_stdout(print => print(output)) catch e {
     fail Failure.write_failed("the output is incomplete: {e.text()}")
   }
 }

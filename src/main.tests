@@ -687,6 +687,179 @@ test "values and leads change nothing in solve, plain steps or target" with scen
   })
 }
 
+const quarter = """
+  outcome Won
+  outcome Lost
+  Lead -> Sales demo: 40
+  Lead -> Lost: 60
+  Sales demo -> Won: 10
+  Sales demo -> Lead: 10
+  Sales demo -> Lost: 20
+  cost Lead: 5
+  cost Sales demo: 80
+  value Won: 1500
+  leads Lead: 100
+  leads Sales demo: 7
+  """
+
+test "--csv prints just the table of solve or forecast" with scenarios {
+  with_tool(() => {
+    expect run_command("solve - --csv", input: quarter) == printed("""
+      From,Won,Lost,(stuck),Visits,Cost,Cost per Won
+      Lead,11.11%,88.89%,0.00%,1.56,41.11,370.00
+      Sales demo,27.78%,72.22%,0.00%,1.39,90.28,325.00
+      """)
+    expect run_command("forecast - --csv", input: quarter) == printed("""
+      From,Leads,Won,Lost,(stuck),Revenue,Cost,Profit
+      Lead,100,11.11,88.89,0.00,16666.67,4111.11,12555.56
+      Sales demo,7,1.94,5.06,0.00,2916.67,631.94,2284.72
+      Total,107,13.06,93.94,0.00,19583.33,4743.06,14840.28
+      """)
+  })
+}
+
+test "--csv prints just the table of steps, with a gain that's a number" with scenarios {
+  with_tool(() => {
+    expect run_command("steps - --csv", input: quarter) == printed("""
+      Step,Rate,New rate,Won,Gain,Cost per Won,Won at 0%,Won at 100%
+      Sales demo -> Won,25.00%,26.00%,11.54%,+0.43%,355.77,0.00%,40.00%
+      Lead -> Sales demo,40.00%,41.00%,11.42%,+0.31%,368.78,0.00%,33.33%
+      Lead -> Lost,60.00%,59.00%,11.42%,+0.31%,368.78,33.33%,0.00%
+      Sales demo -> Lost,50.00%,49.00%,11.36%,+0.25%,362.75,25.00%,0.00%
+      Sales demo -> Lead,25.00%,24.00%,11.21%,+0.10%,365.13,13.33%,0.00%
+      """)
+    expect run_command("steps - --profit --by 10% --places 0 --csv", input: quarter) == printed("""
+      Step,Rate,New rate,Revenue,Cost,Profit,Gain
+      Sales demo -> Won,25%,35%,27016,4673,22344,+7504
+      Sales demo -> Lost,50%,40%,24034,4853,19181,+4341
+      Lead -> Sales demo,40%,50%,24429,5793,18636,+3795
+      Lead -> Lost,60%,50%,24429,5793,18636,+3795
+      Sales demo -> Lead,25%,15%,21250,4538,16713,+1872
+      """)
+  })
+}
+
+test "--csv quotes a name with a comma or a double quote, in the header too" with scenarios {
+  with_tool(() => {
+    names = """
+      outcome Won, paid
+      outcome Said "no"
+      Fair, Berlin -> Won, paid: 1
+      Fair, Berlin -> The "cold" list: 1
+      Fair, Berlin -> Said "no": 1
+      The "cold" list -> Said "no": 4
+      cost Fair, Berlin: 12.50
+      """
+    expect run_command("solve - --csv --places 1", input: names) == printed("""
+      From,"Won, paid","Said \"\"no\"\"",(stuck),Visits,Cost,"Cost per Won, paid"
+      "Fair, Berlin",33.3%,66.7%,0.0%,1.3,12.5,37.5
+      "The ""cold"" list",0.0%,100.0%,0.0%,1.0,0.0,-
+      """)
+  })
+}
+
+test "--csv has the columns and rounding of a forecast with no value" with scenarios {
+  with_tool(() => {
+    thirds = """
+      outcome Won
+      outcome Lost
+      outcome Referred
+      Lead -> Won: 1
+      Lead -> Lost: 1
+      Lead -> Referred: 1
+      cost Lead: 2.50
+      leads Lead: 10
+      """
+    expect run_command("forecast - --csv --places 0", input: thirds) == printed("""
+      From,Leads,Won,Lost,Referred,(stuck),Cost
+      Lead,10,4,3,3,0,25
+      Total,10,4,3,3,0,25
+      """)
+  })
+}
+
+test "--csv leaves a pt in a name alone, and takes a start and an outcome" with scenarios {
+  with_tool(() => {
+    plans = "outcome Won\noutcome 1 pt\nAd -> 5 pt: 1\n5 pt -> 1 pt: 1\n5 pt -> Won: 3"
+    expect run_command(`--csv steps - --from "5 pt" --outcome "1 pt"`, input: plans) == printed("""
+      Step,Rate,New rate,1 pt,Gain,Cost per 1 pt,1 pt at 0%,1 pt at 100%
+      5 pt -> 1 pt,25.00%,26.00%,26.00%,+1.00%,0.00,0.00%,100.00%
+      5 pt -> Won,75.00%,74.00%,26.00%,+1.00%,0.00,100.00%,0.00%
+      Ad -> 5 pt,100.00%,100.00%,25.00%,0.00%,0.00,25.00%,25.00%
+      """)
+  })
+}
+
+test "--csv gives every warning on standard error, and none in the table" with scenarios {
+  with_tool(() => {
+    flawed = "{snagged}\nLaed -> Won: 1\nvalue Won: 5\nleads Lead: 4"
+    answer =
+      run_command("{each("solve", "forecast", "steps", "steps --profit")} - --csv", input: flawed)
+    lines = answer.stdout.lines()
+    expect answer.exit_code == 0 and lines[0].cut(',').0 is "From" | "Step"
+    expect lines.all(line => line.count(",") == lines[0].count(","))
+    expect answer.stderr == """
+      Warning: Legal has no recorded exits, so its leads count as stuck.
+      Warning: leads circle forever in Ping, Pong, so they count as stuck.
+      Warning: no move leads to Laed, so check the spelling unless leads start there.
+
+      """
+  })
+}
+
+test "with an endless cost, --csv has a forecast but no ranking by profit" with scenarios {
+  with_tool(() => {
+    warning = "Warning: leads circle forever in Chase, so they count as stuck.\n"
+    forecasted = run_command("forecast - --csv", input: chasing)
+    expect forecasted.exit_code == 0 and forecasted.stderr == warning
+    expect forecasted.stdout.ends_with(
+      "\nTotal,8,2.33,1.67,2.50,1.50,267.50,endless,endless loss\n"
+    )
+    expect run_command("steps - --profit --csv", input: chasing) == CommandResult {
+      exit_code: 1,
+      stderr: warning
+        + "leads: Today, your leads have an endless cost, so no step can be ranked.\n",
+    }
+  })
+}
+
+test "target and --exact refuse --csv before the funnel is read" with scenarios {
+  with_tool(() => {
+    file = each("-", "missing")
+    expect run_command(
+      `target --step "Sales demo -> Won" --share 15% --csv ` + file,
+      input: quarter,
+    ) == refused(2, "target has no table, so it can't take --csv")
+    for command in ["solve", "forecast", "steps", "steps --profit", "forecast --from Lead"] {
+      expect run_command("{command} {file} --csv --exact", input: quarter)
+        == refused(2, "--csv can't take --exact, as a spreadsheet would read 1/2 as a date")
+    }
+  })
+}
+
+test "any other refusal is the same with --csv, and prints no table" with scenarios {
+  with_tool(() => {
+    command = each(
+      "solve missing",
+      "solve -",
+      "solve snagged --from x",
+      "forecast snagged",
+      "forecast snagged --from Lead",
+      "steps snagged --profit",
+      "steps snagged --by 1",
+    )
+    answer = run_command("{command} --csv", input: "Lead to Won")
+    expect answer.exit_code != 0 and answer.stdout == ""
+    expect answer == run_command(command, input: "Lead to Won")
+  })
+}
+
+test "the help has --csv" with scenarios {
+  with_tool(() => {
+    expect run_command("{each("", "solve ", "steps ", "forecast ")}--help").stdout.contains("--csv")
+  })
+}
+
 test "a reader that goes away ends the tool with 141" with scenarios {
   with_tool(() => {
     process = start_command("solve looping")

@@ -8,10 +8,17 @@ import ./outlook { Outlook }
 import ./payoffs
 import ./percent { Percent }
 import ./rates
+import ./sheet
 import ./strays
 import ./stuck
 import ./style { Style }
 import ./target { Shortfall }
+
+// With :csv, a report is just its first table, with no sentences.
+pub type Layout = text | csv
+
+// There's no table to give as CSV, and `reason` is the sentence that says why.
+pub data NoTable { reason: Text }
 
 // Every report begins with these, since they affect all of its figures.
 pub fn warnings(funnel: Funnel, start: Size) -> Text {
@@ -36,7 +43,7 @@ pub fn warnings(funnel: Funnel, start: Size) -> Text {
 }
 
 // Shows what becomes of a lead from each stage, and then the visits of one from the goal's start.
-pub fn solution(funnel: Funnel, goal: Goal, style: Style) -> Text {
+pub fn solution(funnel: Funnel, goal: Goal, style: Style, layout: Layout = :text) -> Text {
   stages = List.filled_by(funnel.places.size - funnel.outcome_count, at => {
     Size(funnel.outcome_count + at)
   })
@@ -56,6 +63,7 @@ pub fn solution(funnel: Funnel, goal: Goal, style: Style) -> Text {
     rows.push(row)
   }
 
+  if layout is :csv { return sheet.write(rows) }
   "Where a lead ends up, and its average visits and cost on the way:\n\n{table(rows)}\n"
     + "The average lead that starts at {funnel.name(goal.start)}:\n\n"
     + visits_table(funnel, outlooks[goal.start - funnel.outcome_count], style)
@@ -78,7 +86,7 @@ fn visits_table(funnel: Funnel, found: Outlook, style: Style) -> Text {
 }
 
 // Shows what becomes of the leads in each stage that has some, and then of them all.
-pub fn pipeline(funnel: Funnel, style: Style) -> Text {
+pub fn pipeline(funnel: Funnel, style: Style, layout: Layout = :text) -> Text {
   var header: List<Text> = ["From", "Leads"]
   header.extend(funnel.places[..funnel.outcome_count].map(outcome => outcome.name))
   header.push("(stuck)")
@@ -95,6 +103,7 @@ pub fn pipeline(funnel: Funnel, style: Style) -> Text {
   }
 
   rows.push(forecast_row(funnel, "Total", forecast.total(funnel), style))
+  if layout is :csv { return sheet.write(rows) }
   "What becomes of the leads that you have now:\n\n{table(rows)}"
 }
 
@@ -115,9 +124,16 @@ fn money_cells(money: Money, style: Style) -> List<Text> {
 }
 
 // Shows what each step would be worth if its rate alone moved by `points` the way that helps.
-pub fn steps(funnel: Funnel, goal: Goal, points: Percent, style: Style) -> Text {
+pub fn steps(
+  funnel: Funnel,
+  goal: Goal,
+  points: Percent,
+  style: Style,
+  layout: Layout = :text,
+) -> Text {
   today = fixes.score(funnel, goal)
   wanted = funnel.name(goal.outcome)
+  gain_unit = if layout is :csv { "%" } else { " pt" }  // A spreadsheet reads "1 pt" as text.
   var rows: List<List<Text>> = [
     [
       "Step",
@@ -137,21 +153,25 @@ pub fn steps(funnel: Funnel, goal: Goal, points: Percent, style: Style) -> Text 
       style.percent(fix.rate),
       style.percent(fix.new_rate),
       style.percent(fix.moved.share),
-      style.change(fix.moved.share.sub(today.share)),
+      style.change(fix.moved.share.sub(today.share), gain_unit),
       style.amount(fix.moved.unit_cost),
       style.percent(fix.share_if_never),
       style.percent(fix.share_if_always),
     ])
   }
 
+  if layout is :csv { return sheet.write(rows) }
   "Today, {describe(funnel, goal, today, style, :half_up)}.\n"
     + "With one rate moved by {points} the way that helps, best first:\n\n{table(rows)}"
 }
 
 // Shows the profit of all the leads if each rate alone moved by `points` the way that pays.
-pub fn profit_steps(funnel: Funnel, points: Percent, style: Style) -> Text {
-  ranking = payoffs.ranked(funnel, points.share)
-    else return "Today, your leads have an endless cost, so no step can be ranked.\n"
+pub fn profit_steps(funnel: Funnel, points: Percent, style: Style, layout: Layout = :text) -> Text {
+  ranking = payoffs.ranked(funnel, points.share) else {
+    reason = "Today, your leads have an endless cost, so no step can be ranked."
+    if layout is :csv { fail NoTable { reason } }
+    return "{reason}\n"
+  }
 
   var rows: List<List<Text>> = [["Step", "Rate", "New rate", "Revenue", "Cost", "Profit", "Gain"]]
   for payoff in ranking.payoffs {
@@ -166,6 +186,7 @@ pub fn profit_steps(funnel: Funnel, points: Percent, style: Style) -> Text {
     rows.push(row)
   }
 
+  if layout is :csv { return sheet.write(rows) }
   "Today, your leads bring a profit of {style.number(ranking.today)}.\n"
     + "With one rate moved by {points} the way that pays, best first:\n\n{table(rows)}"
 }

@@ -47,11 +47,11 @@ pub spec fn Style.can_print(self, share: Fraction) -> Bool {
 }
 
 // The sign is the true one, so a small loss is -0.00 and only no change at all has none.
-pub fn Style.change(self, difference: Fraction) -> Text {
+pub fn Style.change(self, difference: Fraction, unit: Str = " pt") -> Text {
   direction = difference.compare(fraction.zero())
   sign = if direction > 0 { "+" } else if direction < 0 { "-" } else { "" }
   size = Fraction(difference.numerator.abs(), difference.denominator)
-  "{sign}{@percent(size).replace("%", " pt")}"
+  "{sign}{@percent(size).replace("%", unit)}"
 }
 
 pub fn Style.amount(self, amount: Amount?) -> Text {
