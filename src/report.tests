@@ -1,4 +1,5 @@
 // These tests read what's printed for generated funnels, and compare it with the exact model.
+import csv
 import ./model { Drawing, Model, Pick, Tally, Tour, written }
 import ./notation
 
@@ -467,4 +468,71 @@ test "steps by profit has the model's figures, best first, and none is below tod
 
   expect text.starts_with("Today, your leads bring a profit of {today.exact_text()}.\n")
   expect rows_below("Step", text) == rows
+}
+
+const name_parts: List<Text> = [",", "\"", " pt", "=", "a  b", "\u{feff}", "漢"]
+
+// Each name has the drawn parts on both sides of its own word.
+fn Drawing.with_odd_names(self, parts: [(Pick, Pick); 7]) -> Funnel {
+  var text = @text()
+  for place in 0..@size() {
+    (before, after) = parts[place]
+    text = text.replace(@name(place), "{name_parts[before]}{@name(place)}{name_parts[after]}")
+  }
+
+  notation.parse(text)
+}
+
+// Fails unless the text is one table, with no blank line and as many cells in each row.
+fn read_sheet(text: Str) -> List<List<Text>> {
+  rows = csv.rows(text, ',')
+  expect text.ends_with("\n") and text.count("\n") == rows.size
+  expect rows.all(row => row.size == rows[0].size)
+  rows
+}
+
+// The first table follows a report's opening sentences, and ends at a blank line or with the text.
+fn first_table(text: Str) -> Text {
+  "{text.split_text("\n\n").get(1)?.trim_end() else panic("it has a table")}\n"
+}
+
+test "CSV has the cells of the ordinary table, whatever the names are" (
+  drawing: Drawing,
+  parts: [(Pick, Pick); 7],
+  start: Pick,
+  wanted: Pick,
+  points: Points,
+  places: Places,
+) {
+  named = drawing.with_odd_names(parts)
+  goal = Goal { start: drawing.stage(start), outcome: drawing.outcome(wanted) }
+  moved = percent_of("{points}%")
+  shown = Style.rounded(places)
+  expect table(read_sheet(solution(named, goal, shown, :csv)))
+    == first_table(solution(named, goal, shown))
+  expect table(read_sheet(pipeline(named, shown, :csv))) == first_table(pipeline(named, shown))
+
+  var ranked = read_sheet(steps(named, goal, moved, shown, :csv))
+  for edit row in ranked[1..] {
+    row[4] = "{row[4].strip_suffix("%") else panic("a gain ends in %")} pt"
+  }
+
+  expect table(ranked) == first_table(steps(named, goal, moved, shown))
+
+  by_profit = profit_steps(named, moved, shown)
+  if drawing.tally(drawing.model(), drawing.stages()).profit() is none {
+    expect profit_steps(named, moved, shown, :csv) fails NoTable { .. }
+  } else {
+    expect table(read_sheet(profit_steps(named, moved, shown, :csv))) == first_table(by_profit)
+  }
+}
+
+// The ordinary table replaces or drops some characters, and CSV doesn't, so no name may have one.
+test "a name with any character is refused, or is the same one cell in both layouts" {
+  for code in 0..=0x10ffff {
+    char = Char.of(u32(code)) else continue
+    named = notation.parse_step("A -> x{char}y") catch _ { continue }
+    rows: List<List<Text>> = [[named.to]]
+    expect table(rows) == "x{char}y\n" and read_sheet(sheet.write(rows)) == rows
+  }
 }

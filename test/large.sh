@@ -42,3 +42,12 @@ expect_line 'Total 199 199/2 199/2 0 995000 666650 328350'
 expect_line 'Today, your leads bring a profit of 328350.'
 expect_line 'S199 -> Won 1/2 1 1000000 656750 343250 +14900'
 test "$(grep -c -- '->' out)" = 398
+
+# As CSV, a table has its header and rows, and nothing else.
+"$PROGRAM" solve ruin --csv > out
+expect_line 'S100,50.00%,50.00%,0.00%,10000.00,5000.00,10000.00'
+test "$(wc -l < out)" -eq 200
+
+"$PROGRAM" forecast ruin --csv > out
+expect_line 'Total,199,99.50,99.50,0.00,995000.00,666650.00,328350.00'
+test "$(wc -l < out)" -eq 201

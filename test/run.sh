@@ -23,6 +23,14 @@ expect_exit 0 "$PROGRAM" solve in
 expect_text out 'Legal has no recorded exits'
 expect_text out '33.33%   66.67%'
 
+expect_exit 0 "$PROGRAM" solve in --csv --places 0
+expect_text err 'Legal has no recorded exits'
+cmp - out <<'END'
+From,Won,(stuck),Visits,Cost,Cost per Won
+Lead,33%,67%,2,0,0
+Legal,0%,100%,1,0,-
+END
+
 echo 'Lead to Won' > bad
 expect_exit 1 "$PROGRAM" solve bad
 expect_text err 'line 1'
