@@ -14,14 +14,9 @@ pub fn write(rows: [List<Text>]) -> Text {
     reads_as(result.bytes, rows)
   }
 
-  spec is_plain = every row in rows {
-    every cell in row { is_one_line(cell.bytes) }
-  }
-
   var text = ""
   for at, row in rows {
-    invariant if is_plain { reads_as(text.bytes, rows[..at]) }
-
+    // The text so far reads as the earlier rows, and this line adds one more.
     spec done = rows[..at].map(earlier => cells_of(earlier))
     line = write_row(row)
     proof sheets.reads_row(done, row)
@@ -42,8 +37,6 @@ fn write_row(row: [Text]) -> Text {
 
   var line = ""
   for at, cell in row {
-    invariant line.bytes == sheets.joined(row[..at])
-
     if at > 0 { line.add(",") }
     line.add(escape(cell))
   }

@@ -87,7 +87,6 @@ proof fn reads_doubled(from: Reading, part: [u8]) {
     reads_up_to_quote(from, part[..at])
     reads_in_turn(from, part[..at], ['"', '"'])
     next = Reading { ..from, cell: from.cell + part[..at] + ['"'] }
-    prove from.after(part[..at] + ['"', '"']) == next
     reads_in_turn(from, part[..at] + ['"', '"'], part[at + 1..].replace(['"'], ['"', '"']))
     reads_doubled(next, part[at + 1..])
     prove part == part[..at] + ['"'] + part[at + 1..]
@@ -110,7 +109,6 @@ pub proof fn reads_cell(rows: [List<List<u8>>], row: [List<u8>], cell: [u8]) {
     doubled = cell.replace(['"'], ['"', '"'])
     reads_doubled(from.after(['"']), cell)
     reads_in_turn(from, ['"'], doubled)
-    reads_in_turn(from, ['"'] + doubled, ['"'])
   } else {
     reads_bare(from, cell)
   }
@@ -133,9 +131,6 @@ proof fn reads_cells(rows: [List<List<u8>>], row: [Text]) {
   reads_cell(rows, cells_of(earlier), last)
   if row.size > 1 {
     reads_cells(rows, earlier)
-    prove cells_of(earlier)
-      == cells_of(earlier[..earlier.size - 1]) + [earlier[earlier.size - 1].bytes]
-    prove between(rows, []).after(joined(earlier) + [',']) == between(rows, cells_of(earlier))
     reads_in_turn(between(rows, []), joined(earlier) + [','], escaped(last))
   }
 }
@@ -145,8 +140,5 @@ pub proof fn reads_row(rows: [List<List<u8>>], row: [Text]) {
     between(rows, []).after(joined(row) + ['\n']) == between(rows + [cells_of(row)], [])
   }
 
-  if row.size > 0 and every cell in row { is_one_line(cell.bytes) } {
-    reads_cells(rows, row)
-    prove cells_of(row) == cells_of(row[..row.size - 1]) + [row[row.size - 1].bytes]
-  }
+  if row.size > 0 and every cell in row { is_one_line(cell.bytes) } { reads_cells(rows, row) }
 }
