@@ -104,15 +104,33 @@ shows whichever pays more. So it may advise fewer wins, where they cost more tha
     Demo -> Proposal   44.44%    45.44%  174507.77  111594.91  62912.86  +2470.35
     …
 
+**`--csv`** prints just the table of `forecast` or `steps`, or the first one of `solve`, for a
+spreadsheet. Any warnings go to standard error, so you still see them.
+
+    $ tmp/leads forecast examples/software.funnel --csv > q3.csv
+    Warning: Legal has no recorded exits, so its leads count as stuck.
+    $ cat q3.csv
+    From,Leads,Won,Lost,(stuck),Revenue,Cost,Profit
+    Lead,1000,94.12,894.12,11.76,141176.47,96000.00,45176.47
+    …
+
+The cells are those of the ordinary table, except that a gain of +0.23 pt is +0.23%. A cell with a
+comma or a double quote is put in double quotes, with its own doubled. Names are otherwise written
+as they are, in UTF-8, so a spreadsheet may take one that begins with `=`, `+`, `-` or `@` for a
+formula. If today's cost is endless, `steps --profit --csv` has nothing to rank, and fails with exit
+code 1. A run that's refused leaves the file empty.
+
 | Option | What it does |
 |-|-|
 | `--from STAGE` | Sets where leads start. The default is where the file's first move is from. |
 | `--outcome NAME` | Sets the outcome that you want. The default is the first one listed. |
 | `--places N` | Prints N decimal places, and not 2. |
 | `--exact` | Prints fractions in lowest terms, with no rounding. |
+| `--csv` | Prints just the table, as comma-separated values. |
 
 `forecast` and `steps --profit` count all of your leads and outcomes, so they refuse `--from` and
-`--outcome`.
+`--outcome`. `target` has no table, so it refuses `--csv`. So does any command with `--exact`, since
+a spreadsheet would read 1/2 as a date.
 
 The file `-` is standard input. The exit code is 0 for any answer, including "not reachable", 1 for
 a mistake or a missing line in the funnel, 2 for a bad option or an unreadable file, and 3 if output
@@ -133,8 +151,8 @@ error if any of these fails:
 - A target that's called out of reach isn't met at a rate of 0% or of 100%.
 - No row of `steps --profit` has less profit than today, or an endless loss.
 
-**Proved,** for every funnel, in each run that passes those checks and has enough memory. The proofs
-are about the figures, and stop where those are laid out as text.
+**Proved,** for every funnel, in each run that passes those checks and has enough memory. Apart from
+those of `--csv`, the proofs are about the figures, and stop where those are laid out as text.
 - *Shares.* A stage's shares come from this funnel's flow equations for leads who start at that
   stage, and the equations allow no other share of an outcome. With the stuck share, which is added
   up and isn't just what's left over, they come to exactly one. The rounded shares add up to exactly
@@ -172,6 +190,9 @@ are about the figures, and stop where those are laid out as text.
 - *`steps --profit`* has every move, best first, unless today's cost is endless. Each one's money is
   the Total's with that rate raised, as far as 100%, or else lowered, as far as 0%. It's lowered
   exactly if that gives more profit, where an endless loss is worse than any other.
+- *`--csv`.* Each table has a header, and every row has as many cells. If no cell has a line break,
+  a strict reader of CSV gets back exactly those rows and cells, whatever commas and quotes they
+  have. That no name has a line break, and that the cells are the ordinary table's, are only tested.
 - *Reading.* A file is accepted only if every line is blank, is a comment, or passes the reader of
   single lines. Which lines that reader passes, and what it makes of them, is only tested.
 
@@ -193,7 +214,11 @@ The proofs that compare one rate with another are in src/proofs/, starting from 
   - That each line of the file ends up in the funnel with its own names and number, in any order.
 - On generated files with up to seven stages: that the warning of stray stages comes last and names
   them in order, and that the first stage is where the file's first move is from.
+- On generated funnels with commas, quotes and spaces in their names: that the csv library reads
+  `--csv` as one table, with the cells of the ordinary one.
+- For every Unicode character: that a name with it is refused, or is the same in both tables.
 - On one small file: that an invisible character anywhere, or other spacing in a name, never changes
   the figures.
-- By examples: which lines are refused, the options and exit codes, when an impossible target has no
-  rate at all, and the rounding and wording of the rest of the text.
+- By examples: which lines are refused, the options and exit codes, where the warnings go with
+  `--csv`, when an impossible target has no rate at all, and the rounding and wording of the rest of
+  the text.
