@@ -143,28 +143,32 @@ seconds and 1.7 GB for a chain of 800. `steps --profit` takes about two thirds a
 `steps`, however many stages have leads, and `forecast` at most about as long as `solve`.
 
 ## How sure the answers are
-**Checked on every run.** The solver, the formula for a required rate, and that one way of moving a
-rate always pays as well as today aren't proved. The program tests its answers, and stops with an
-error if any of these fails:
-- The arrivals at each stage and outcome satisfy the flow equations exactly, and none is negative.
+A lead *arrives* at a stage or an outcome each time that it starts or moves there. The *flow
+equations* say that the leads who arrive at a stage leave it at your rates, unless they're stuck.
+
+**Checked on every run.** These aren't proved. The program tests each one as it works, and stops with
+an error if it fails:
+- The arrivals that it finds satisfy the flow equations exactly, and none is negative.
 - Solving the funnel again at a target's required rate gives exactly the target.
 - A target that's called out of reach isn't met at a rate of 0% or of 100%.
 - No row of `steps --profit` has less profit than today, or an endless loss.
 
-**Proved,** for every funnel, in each run that passes those checks and has enough memory. Apart from
-those of `--csv`, the proofs are about the figures, and stop where those are laid out as text.
-- *Shares.* A stage's shares come from this funnel's flow equations for leads who start at that
-  stage, and the equations allow no other share of an outcome. With the stuck share, which is added
-  up and isn't just what's left over, they come to exactly one. The rounded shares add up to exactly
-  100%, and each is off by less than one in its last digit.
+**Proved,** for every funnel, in each run that passes those checks and has enough memory. All but the
+last two are about the figures that are worked out once your file and options have been read. It's
+only tested that those are read as you meant, and that each figure is printed in the right place.
+- *Shares.* A stage's share of each outcome is the only one that the flow equations allow for leads
+  who start there. The stuck share is counted too, and isn't just what's left over. Together they
+  come to exactly one. Rounded, they add up to exactly 100%, and each is off by less than one in its
+  last digit.
 - *Stuck leads.* A stage is on the list of dead ends exactly if it has no recorded exits, and all of
   its leads are in the stuck share. No recorded moves lead to an outcome from a stage that's counted
   as stuck.
 - *Stray stages.* A stage is on the list of those that no move leads to exactly if no other stage has
   a move to it, it has no `leads` line, and it's neither the funnel's first stage nor your start.
-- *Visits and cost.* Finite visits are the sum of the arrivals at the stages, and a finite cost is
-  the sum of each place's arrivals times its cost. The cost per outcome is that cost over the
+- *Visits and cost.* Unless they're endless, a lead's visits count every arrival at a stage, and its
+  cost charges for every arrival at a stage or an outcome. The cost per outcome is that cost over the
   outcome's share. Total visits are endless exactly if some leads reach a stuck stage that has exits.
+  Finding the loops with no way out, and so which costs are endless, is only tested.
 - *Changing a rate.* The step gets the rate that was asked for, the stage's other exits keep their
   proportions, and the other stages, the outcomes and the costs are left alone.
 - *Plain `steps`* has every move, best first. Each one's figures are those of the funnel with that
@@ -183,8 +187,8 @@ those of `--csv`, the proofs are about the figures, and stop where those are lai
   - A stage's shares and cost are those above, for its own leads. Its revenue is the sum of each
     outcome's arrivals times its value, and its profit is that less the cost. The loss is endless
     exactly if the cost is.
-  - The Total has all of the leads. Its figures are those of leads from an added, free stage, which
-    sends each stage its own leads. That this comes to the sum of the rows is only tested.
+  - The Total follows all of the leads together, each from the stage that it's in. That it comes to
+    the sum of the rows is only tested.
   - A row's rounded outcomes and stuck add up to exactly its leads, and each is off by less than one
     in its last digit.
 - *`steps --profit`* has every move, best first, unless today's cost is endless. Each one's money is
@@ -192,9 +196,12 @@ those of `--csv`, the proofs are about the figures, and stop where those are lai
   exactly if that gives more profit, where an endless loss is worse than any other.
 - *`--csv`.* Each table has a header, and every row has as many cells. If no cell has a line break,
   a strict reader of CSV gets back exactly those rows and cells, whatever commas and quotes they
-  have. That no name has a line break, and that the cells are the ordinary table's, are only tested.
-- *Reading.* A file is accepted only if every line is blank, is a comment, or passes the reader of
-  single lines. Which lines that reader passes, and what it makes of them, is only tested.
+  have. It's only tested that no name has a line break, that the cells are the ordinary table's, and
+  that the file has nothing but the table. No real spreadsheet was tried, and one may change a name
+  such as `007` or `3-4` as it opens the file.
+- *Reading* has just one proof: a file is refused if it has a line that the program can't read, other
+  than a blank line or a comment. Which lines it can read, and that each of them counts, is only
+  tested.
 
 The proofs that compare one rate with another are in src/proofs/, starting from shape.stet.
 
