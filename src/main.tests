@@ -114,7 +114,7 @@ test "solve names the stages that no move leads to, after the other warnings" wi
       """
     expect run_command("solve - --from Webinar", input: sources) == printed("""
       Warning: Legal has no recorded exits, so its leads count as stuck.
-      Warning: no move leads to Fair, cost Demo, so check the spelling unless leads start there.
+      Warning: no move leads to Ads, Fair, cost Demo, so check the spelling unless leads start there.
 
       Where a lead ends up, and its average visits and cost on the way:
 
@@ -304,6 +304,24 @@ test "forecast has a row for each stage with leads, and a total" with scenarios 
       """)
     write_file("software", software)
     expect run_command("forecast software") == run_command("forecast -", input: pipeline)
+  })
+}
+
+test "forecast warns of a typo in the first move" with scenarios {
+  with_tool(() => {
+    typo = pipeline.replace("Lead -> Demo", "Laed -> Demo")
+    expect run_command("forecast -", input: typo) == printed("""
+      Warning: Legal has no recorded exits, so its leads count as stuck.
+      Warning: no move leads to Laed, so check the spelling unless leads start there.
+
+      What becomes of the leads that you have now:
+
+      From      Leads    Won     Lost  (stuck)   Revenue      Cost    Profit
+      Demo         40   8.00    31.00     1.00  12000.00   7641.54   4358.46
+      Lead       1000   0.00  1000.00     0.00      0.00   7076.92  -7076.92
+      Proposal     25  11.25    12.34     1.41  16875.00   6193.99  10681.01
+      Total      1065  19.25  1043.34     2.41  28875.00  20912.45   7962.55
+      """)
   })
 }
 
