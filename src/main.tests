@@ -1,5 +1,6 @@
 // These tests run the real main on a simulated machine.
 import server/scenarios { CommandResult, run_command, start_command, write_file }
+import ./model { Pick }
 
 // Multiplying the rates says that 1/4 of the leads are won, but those who return make it 1/3.
 const looping = """
@@ -172,6 +173,47 @@ test "a stage with a leads line, even of 0, isn't taken for a misspelling" with 
     for command in ["solve -", "steps -", "target - --step Lead->Demo --share 40%"] {
       expect run_command(command, input: sources).stdout
         .starts_with("Warning: no move leads to Dmeo, so")
+    }
+  })
+}
+
+// Each command, and whether it follows the leads from one start.
+const commands: List<(Text, Bool)> = [
+  ("solve", true),
+  ("steps", true),
+  ("target --step Stock->Won --share 50%", true),
+  ("forecast", false),
+  ("steps --profit", false),
+]
+
+test "only a leads line or being this run's start excuses a stage that no move leads to" (
+  moves: [(Pick, Pick); 4],
+  from: Pick?,
+  with_leads: Pick?,
+) with scenarios {
+  var text = "", stages = List<Pick>()
+  for (source, to) in moves {
+    text.add("S{source} -> S{to}: 1\n")
+    stages.push_unique(source)
+    stages.push_unique(to)
+  }
+
+  text.add("Stock -> Won: 1\noutcome Won\nvalue Won: 1\nleads Stock: 1\n")
+  var unreached = stages.filter(stage => not moves.any(move => move.1 == stage and move.0 != stage))
+  if with_leads is some(stage) and stages.has(stage) {
+    text.add("leads S{stage}: 0\n")
+    unreached.retain(other => other != stage)
+  }
+
+  start = stages[(from else 0) % stages.size]
+  with_tool(() => {
+    for (command, has_start) in commands {
+      option = if has_start and from is not none { " --from S{start}" } else { "" }
+      answer = run_command("{command} -{option}", input: text)
+      names = unreached.filter(stage => not has_start or stage != start).map(stage => "S{stage}")
+      expect answer.exit_code == 0
+      expect answer.stdout.contains("no move leads") == not names.is_empty()
+      expect names.is_empty() or answer.stdout.contains("no move leads to {names.join(", ")}, so")
     }
   })
 }

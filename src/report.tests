@@ -86,8 +86,7 @@ test "the last warning names the stages that no other stage has a move to" (
 
   read = notation.parse("outcome Won\n{text}S{first} -> Won: 1")
   chosen = stages[start % stages.size]
-  var unreached =
-    stages.filter(stage => stage != first and stage != chosen and not with_leads.has(stage))
+  var unreached = stages.filter(stage => stage != chosen and not with_leads.has(stage))
   for (from, to, _) in moves { unreached.retain(stage => stage != to or stage == from) }
 
   printed = warnings(read, read.find("S{chosen}") else panic("it's in a move"))

@@ -11,7 +11,7 @@ spec fn is_led_to(funnel: Funnel, stage: Int) -> Bool {
 pub fn find(funnel: Funnel, start: Size) -> List<Int> {
   claim every stage: Int {
     result.has(stage)
-      == (funnel.outcome_count < stage < funnel.places.size
+      == (funnel.outcome_count <= stage < funnel.places.size
         and stage != start
         and funnel.places[stage].leads is none
         and not is_led_to(funnel, stage))
