@@ -15,8 +15,8 @@
    reach, no rate of that step meets it.
 6. A line that the program can't understand is refused, and never skipped or guessed at.
 7. No row of plain `steps` leaves my share lower than it is today.
-8. A stage that no move leads to is always named in a warning, unless it's the file's first stage or
-   my start, or has a `leads` line, even of 0.
+8. A stage that no move leads to is always named in a warning, unless it's this run's start, by
+   `--from` or by default, or has a `leads` line, even of 0. `forecast` and `--profit` have no start.
 9. A share that `target` prints is at least the target exactly if the true share is.
 10. A forecast counts every lead once: each row's outcomes and stuck add up to exactly its leads, as
     printed too.

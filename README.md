@@ -25,8 +25,8 @@ lead brings by ending in that outcome, and `leads` is how many are in that stage
 and `steps --profit` need those two.
 
 Any name that isn't an outcome is a stage. So a misspelled name makes a new stage, and every command
-warns of the stages that no move leads to, apart from the file's first stage, the one where your
-leads start, and any with a `leads` line:
+warns of the stages that no move leads to, apart from this run's start and any with a `leads` line,
+even of 0. `forecast` and `steps --profit` have no start.
 
     Warning: no move leads to Dmeo, so check the spelling unless leads start there.
 
@@ -164,7 +164,8 @@ only tested that those are read as you meant, and that each figure is printed in
   its leads are in the stuck share. No recorded moves lead to an outcome from a stage that's counted
   as stuck.
 - *Stray stages.* A stage is on the list of those that no move leads to exactly if no other stage has
-  a move to it, it has no `leads` line, and it's neither the funnel's first stage nor your start.
+  a move to it, it has no `leads` line, and it isn't the run's start. Which start a run has, if any,
+  is only tested.
 - *Visits and cost.* Unless they're endless, a lead's visits count every arrival at a stage, and its
   cost charges for every arrival at a stage or an outcome. The cost per outcome is that cost over the
   outcome's share. Total visits are endless exactly if some leads reach a stuck stage that has exits.
@@ -220,7 +221,7 @@ The proofs that compare one rate with another are in src/proofs/, starting from 
     and that the rounded ones go by largest remainder, with ties to the first.
   - That each line of the file ends up in the funnel with its own names and number, in any order.
 - On generated files with up to seven stages: that the warning of stray stages comes last and names
-  them in order, and that the first stage is where the file's first move is from.
+  them in order, and that each command excuses its own start, if it has one, and no other.
 - On generated funnels with commas, quotes and spaces in their names: that the csv library reads
   `--csv` as one table, with the cells of the ordinary one.
 - For every Unicode character: that a name with it is refused, or is the same in both tables.

@@ -37,6 +37,15 @@ type Command =
   // show what your leads will bring in (takes no --from or --outcome)
   | forecast(file: cli.FileOrDash)
 
+// The commands that have no start count all of the leads, wherever they are now.
+fn Command.has_start(self) -> Bool {
+  match self {
+    :solve(_) | :target(_, _) => true
+    :steps(_, steps) => not steps.profit
+    :forecast(_) => false
+  }
+}
+
 data StepsOptions {
   by: Percent?,  // how many points to move each rate, the way that helps (default: 1%)
   profit: Bool,  // rank by the profit of the leads that you have now (takes no --from or --outcome)
@@ -144,7 +153,7 @@ fn run(options: Options) {
   goal = Goal { start, outcome }
   style: Style = if options.exact { :exact } else { :rounded(options.places) }
   layout: Layout = if options.csv { :csv } else { :text }
-  warnings = report.warnings(funnel, start)
+  warnings = report.warnings(funnel, if options.command.has_start() { start } else { none })
 
   answer = match options.command {
     :solve(_) => report.solution(funnel, goal, style, layout)

@@ -31,6 +31,11 @@ fn with_tool(scene: fn()) {
 
 fn printed(text: Str) -> CommandResult { CommandResult { stdout: "{text}\n" } }
 
+// `aside` is what goes to standard error.
+fn printed_with_aside(aside: Str, text: Str) -> CommandResult {
+  CommandResult { stdout: "{text}\n", stderr: "{aside}\n" }
+}
+
 fn refused(exit_code: u8, message: Str) -> CommandResult {
   CommandResult { exit_code, stderr: "leads: {message}\n" }
 }
@@ -841,12 +846,14 @@ test "--csv has the columns and rounding of a forecast with no value" with scena
 test "--csv leaves a pt in a name alone, and takes a start and an outcome" with scenarios {
   with_tool(() => {
     plans = "outcome Won\noutcome 1 pt\nAd -> 5 pt: 1\n5 pt -> 1 pt: 1\n5 pt -> Won: 3"
-    expect run_command(`--csv steps - --from "5 pt" --outcome "1 pt"`, input: plans) == printed("""
-      Step,Rate,New rate,1 pt,Gain,Cost per 1 pt,1 pt at 0%,1 pt at 100%
-      5 pt -> 1 pt,25.00%,26.00%,26.00%,+1.00%,0.00,0.00%,100.00%
-      5 pt -> Won,75.00%,74.00%,26.00%,+1.00%,0.00,100.00%,0.00%
-      Ad -> 5 pt,100.00%,100.00%,25.00%,0.00%,0.00,25.00%,25.00%
-      """)
+    warning = "Warning: no move leads to Ad, so check the spelling unless leads start there."
+    expect run_command(`--csv steps - --from "5 pt" --outcome "1 pt"`, input: plans)
+      == printed_with_aside(warning, """
+        Step,Rate,New rate,1 pt,Gain,Cost per 1 pt,1 pt at 0%,1 pt at 100%
+        5 pt -> 1 pt,25.00%,26.00%,26.00%,+1.00%,0.00,0.00%,100.00%
+        5 pt -> Won,75.00%,74.00%,26.00%,+1.00%,0.00,100.00%,0.00%
+        Ad -> 5 pt,100.00%,100.00%,25.00%,0.00%,0.00,25.00%,25.00%
+        """)
   })
 }
 

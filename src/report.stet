@@ -21,7 +21,7 @@ pub type Layout = text | csv
 pub data NoTable { reason: Text }
 
 // Every report begins with these, since they affect all of its figures.
-pub fn warnings(funnel: Funnel, start: Size) -> Text {
+pub fn warnings(funnel: Funnel, start: Size?) -> Text {
   snags = stuck.find_snags(funnel)
   var text = ""
   for stage in snags.dead_ends {

@@ -6,21 +6,21 @@ spec fn is_led_to(funnel: Funnel, stage: Int) -> Bool {
   any move in funnel.moves { move.step.to == stage and move.step.from != stage }
 }
 
-// Returns them in the funnel's order. Leads are expected to start at `start`, at any stage with
-// a `leads` line, and at the first stage, which is where the file's first move is from.
-pub fn find(funnel: Funnel, start: Size) -> List<Int> {
+// Returns them in the funnel's order. Leads are expected to start at any stage with a `leads` line,
+// and at `start`, if the run has one.
+pub fn find(funnel: Funnel, start: Size?) -> List<Int> {
   claim every stage: Int {
     result.has(stage)
       == (funnel.outcome_count <= stage < funnel.places.size
-        and stage != start
+        and start != stage
         and funnel.places[stage].leads is none
         and not is_led_to(funnel, stage))
   }
 
   var strays = List<Int>()
-  for stage in funnel.outcome_count + 1..funnel.places.size {
+  for stage in funnel.outcome_count..funnel.places.size {
     has_way_in = funnel.moves.any(move => move.step.to == stage and move.step.from != stage)
-    is_source = stage == start or funnel.places[stage].leads is not none
+    is_source = start == stage or funnel.places[stage].leads is not none
     if not is_source and not has_way_in { strays.push(stage) }
   }
 
