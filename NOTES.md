@@ -94,4 +94,5 @@
 - `target` rounds a share half up, unless that puts it on the wrong side of the target, and then
   rounds it the other way. So today's share can differ from another command's in its last digit.
 - An impossible rate is rounded away from zero, and the best share down. The rest round half up.
-- There's no limit on a funnel's size, and the times in README.md are good enough.
+- There's no limit on a funnel's size, and the times in README.md are good enough. They hold in any
+  order of the file's lines.

@@ -136,11 +136,21 @@ The file `-` is standard input. The exit code is 0 for any answer, including "no
 a mistake or a missing line in the funnel, 2 for a bad option or an unreadable file, and 3 if output
 was lost. A closed pipe, as with `| head`, ends it quietly with 141.
 
-There's no limit on counts or stages. With 30 stages that all lead to each other, the slowest
-command, `steps`, takes about a second on four cores, and with 50 about 20. With 200
-campaigns that feed one funnel it takes 6 seconds, and with 400 it takes 80. `solve` takes up to 45
-seconds and 1.7 GB for a chain of 800. `steps --profit` takes about two thirds as long as plain
-`steps`, however many stages have leads, and `forecast` at most about as long as `solve`.
+There's no limit on counts or stages. The time depends on the funnel's shape, and hardly at all on
+the order of its lines. These are rough times on four cores:
+
+| The funnel's shape | `solve` | `steps` |
+|-|-|-|
+| 30 stages that all lead to each other | under 0.1 s | 1.5 s |
+| 50 of those | under 0.1 s | 25 s |
+| Lead feeds 200 campaigns, and each sends some leads back to it | 0.1 s | 6 s |
+| 400 of those | 1 s | 2 to 3 minutes |
+| 400 campaigns feed the example, and get no leads back | 0.2 s | 3 s |
+| 1,000 of those | 2 s | 1 minute |
+| A chain of 800 stages, where each leads on and back | 15 s, and 1.2 GB | 1.5 minutes |
+
+`steps --profit` takes about two thirds as long as plain `steps`, however many stages have leads.
+`forecast` and `target` take at most about as long as `solve`.
 
 ## How sure the answers are
 A lead *arrives* at a stage or an outcome each time that it starts or moves there. The *flow
@@ -224,6 +234,8 @@ The proofs that compare one rate with another are in src/proofs/, starting from 
   them in order, and that each command excuses its own start, if it has one, and no other.
 - On generated funnels with commas, quotes and spaces in their names: that the csv library reads
   `--csv` as one table, with the cells of the ordinary one.
+- On both shapes with campaigns, in four orders of their lines: that every command gives the same
+  rows, in about the same time.
 - For every Unicode character: that a name with it is refused, or is the same in both tables.
 - On one small file: that an invisible character anywhere, or other spacing in a name, never changes
   the figures.

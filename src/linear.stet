@@ -2,43 +2,56 @@
 // number along the way is a determinant, so none grows larger than the answers do.
 import big { Integer }
 import ./fraction { divide_exactly }
+import ./pivots
 
 // `numerators` has a list for each right-hand side, with an item for each unknown.
 pub data Solutions { numerators: List<List<Integer>>, denominator: Integer }
 
-// Each equation is a row of coefficients. Rows are never swapped, so the determinant of each
-// top-left square has to be positive, as it is for the equations of a flow that drains.
+// Each equation is a row of coefficients. The pivots are on the diagonal, in any order. So each set
+// of rows has to have a positive determinant in the same set of columns, as it does for the
+// equations of a flow that drains.
 pub fn solve(equations: [List<Integer>], right_sides: [List<Integer>]) -> Solutions {
-  size = equations.size
-  var rows = List.filled_by(size, at => equations[at] + right_sides.map(side => side[at]))
-  denominator = eliminate(edit rows)
-  Solutions {
-    numerators: List.filled_by(
-      right_sides.size,
-      side => substitute(rows, size + side, denominator),
-    ),
-    denominator,
+  groups = pivots.choose(equations)
+  order = groups.flat_map(group => group)
+  var rows = order.map(row => {
+    order.map(column => equations[row][column]) + right_sides.map(side => side[row])
+  })
+
+  var denominator = Integer.from_int(1), first = 0
+  for group in groups {
+    denominator = denominator.mul(eliminate(edit rows[first..first + group.size], first))
+    first += group.size
   }
+
+  var positions = List.filled(order.size, 0)
+  for at, unknown in order { positions[unknown] = at }
+  numerators = List.filled_by(right_sides.size, side => {
+    found = substitute(rows, order.size + side, denominator)
+    positions.map(at => found[at])
+  })
+
+  Solutions { numerators, denominator }
 }
 
-// Clears everything below the diagonal, and returns the determinant.
+// Clears everything below the diagonal in one group's rows, and returns the group's determinant.
+// Its diagonal begins in the column `first`.
 //
 // Bareiss scales every later row at each pivot. Most of a funnel's rows have nothing to clear, so
 // they're left alone here, and `last_pivots` has the pivot that each row was last scaled to.
-fn eliminate(edit rows: List<List<Integer>>) -> Integer {
+fn eliminate(edit rows: [List<Integer>], first: Int) -> Integer {
   var determinant = Integer.from_int(1), last_pivots = List.filled(rows.size, Integer.from_int(1))
   for at in 0..rows.size {
     pivot_row = rows[at].map(cell => {
       if cell.is_zero() { cell } else { divide_exactly(cell.mul(determinant), last_pivots[at]) }
     })
 
-    pivot = pivot_row[at]
+    pivot = pivot_row[first + at]
     if not fraction.is_positive(pivot) { panic("every pivot is positive") }
 
     for below in at + 1..rows.size {
-      factor = rows[below][at]
+      factor = rows[below][first + at]
       if factor.is_zero() { continue }
-      for column in at..pivot_row.size {
+      for column in first + at..pivot_row.size {
         edit cell = rows[below][column]
         if cell.is_zero() and pivot_row[column].is_zero() { continue }
         cell =
