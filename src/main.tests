@@ -581,6 +581,35 @@ test "target rounds a required rate so that it's enough" with scenarios {
   })
 }
 
+test "the share and the cost after Then are those of the rate that's told" with scenarios {
+  with_tool(() => {
+    rare = """
+      outcome Won
+      outcome Lost
+      Ad -> Lead: 30
+      Ad -> Lost: 999970
+      Lead -> Won: 1
+      Lead -> Lost: 1
+      cost Ad: 0.01
+      """
+    expect run_command("target - --step Ad->Lead --share 0.002%", input: rare) == printed("""
+      Today, 0.00% of leads from Ad end in Won, at a cost of 666.67 each.
+      The target of 0.002% is reachable.
+      Ad -> Lead has to rise from 0.00% to 0.01% (+0.01 pt).
+      Then 0.01% of leads from Ad end in Won, at a cost of 200.00 each.
+      """)
+    expect run_command("target - --step Demo->Lost --share 12% --places 0", input: pipeline)
+      == printed("""
+        Warning: Legal has no recorded exits, so its leads count as stuck.
+
+        Today, 9% of leads from Lead end in Won, at a cost of 1020 each.
+        The target of 12% is reachable.
+        Demo -> Lost has to fall from 34% to 18% (-16 pt).
+        Then 12% of leads from Lead end in Won, at a cost of 922 each.
+        """)
+  })
+}
+
 test "the rate, the change and the required rate agree as they're printed" with scenarios {
   with_tool(() => {
     two_thirds = "outcome Won\nA -> Won: 2\nA -> B: 1"
@@ -652,7 +681,7 @@ test "a share that meets its target isn't rounded down below it" with scenarios 
         Today, 10% of leads from Lead end in Won, at a cost of 310 each.
         The target of 12.4% is reachable.
         Lead -> Won has to rise from 10% to 13% (+3 pt).
-        Then 13% of leads from Lead end in Won, at a cost of 250 each.
+        Then 13% of leads from Lead end in Won, at a cost of 238 each.
         """)
 
     third = "Lead -> Won: 1\nLead -> Lost: 2\ncost Lead: 10\noutcome Won\noutcome Lost\n"

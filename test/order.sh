@@ -64,7 +64,7 @@ Warning: no move leads to $(seq -f 'C%g,' -s ' ' 2 1000) so check the spelling u
 Today, 0.45% of leads from C1 end in Won, at a cost of 1020.00 each.
 The target of 0.5% is reachable.
 Demo -> Proposal has to rise from 44.44% to 48.70% (+4.26 pt).
-Then 0.50% of leads from C1 end in Won, at a cost of 973.77 each.
+Then 0.50% of leads from C1 end in Won, at a cost of 973.69 each.
 END
 
 # Prints the funnel with its lines in the order $1. The outcomes stay first, as they set the columns.
