@@ -206,6 +206,13 @@ pub fn verdict(funnel: Funnel, goal: Goal, step: Step, wanted: Percent, style: S
     if fixes.score_at(funnel, goal, step, told) returns tried { wanted.share.at_most(tried.share) }
   }
 
+  // It also gives the share and the cost that are described next.
+  claim if succeeds {
+    after movement(_, told, _) returned _ {
+      describe(score: fixes.score_at(funnel, goal, step, told)) called
+    }
+  }
+
   // Today's share, the one after "Then" and the one that any rise gives all read as meeting the
   // target exactly if they do.
   claim before describe(_, _, scored, shown, rounding) {

@@ -329,9 +329,16 @@ fn expect_shares_agree(drawing: Drawing, goal: Goal, step: Step, aim: Percent, p
   today = drawing.model().tour(goal.start).share(goal.outcome)
   expect_same_side(percent_after("Today, ", text), today, aim, places)
 
-  // The required rate gives exactly the target.
+  // A user who brings the step to the printed rate gets the share and the cost after "Then".
   if text.contains("Then ") {
-    expect_same_side(percent_after("Then ", text), aim.share, aim, places)
+    told = percent_after("% to ", text)
+    then = drawing.model().with_rate(step.from, step.to, told).tour(goal.start)
+    expect percent_after("Then ", text).compare(aim.share) >= 0
+    expect_same_side(percent_after("Then ", text), then.share(goal.outcome), aim, places)
+    expect text.ends_with(match then.cost_per(goal.outcome) {
+      some(:finite(price)) => ", at a cost of {Style.rounded(places).number(price)} each.\n"
+      else => ", at an endless cost.\n"
+    })
   }
 
   if text.contains("Any such rate gives ") {
