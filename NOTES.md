@@ -11,8 +11,8 @@
 2. Every figure counts all of the return paths, exactly. Nothing is rounded until it's printed.
 3. A stage with no recorded exits is flagged, and its leads are never counted as an outcome.
 4. A target is called reachable only if the required rate lies between zero and one.
-5. If I bring a step to the rate that I'm told, I meet my target. If I'm told that it's out of
-   reach, no rate of that step meets it.
+5. If I bring a step to the rate that I'm told, I meet my target, and get the share and the cost
+   that follow "Then". If I'm told that it's out of reach, no rate of that step meets it.
 6. A line that the program can't understand is refused, and never skipped or guessed at.
 7. No row of plain `steps` leaves my share lower than it is today.
 8. A stage that no move leads to is always named in a warning, unless it's this run's start, by

@@ -64,7 +64,8 @@ share if no lead took the step, and if all did.
     Demo -> Lost       33.33%    32.33%  9.58%  +0.17 pt       1012.22     15.47%        0.00%
     …
 
-**`target`** finds the rate that one step needs for a share of the leads to be won.
+**`target`** finds the rate that one step needs for a share of the leads to be won. That rate is
+rounded so that it's enough, and the last line is what you get at the rate as it's printed.
 
     $ tmp/leads target examples/software.funnel --step "Demo -> Proposal" --share 12%
     Warning: Legal has no recorded exits, so its leads count as stuck.
@@ -72,7 +73,7 @@ share if no lead took the step, and if all did.
     Today, 9.41% of leads from Lead end in Won, at a cost of 1020.00 each.
     The target of 12% is reachable.
     Demo -> Proposal has to rise from 44.44% to 55.35% (+10.91 pt).
-    Then 12.00% of leads from Lead end in Won, at a cost of 915.62 each.
+    Then 12.00% of leads from Lead end in Won, at a cost of 915.57 each.
 
 **`forecast`** says what the leads that you have now will bring in. Each still pays for its visit to
 the stage that it's in. Every row is rounded from its own exact figures, so a column may not add up
@@ -187,7 +188,7 @@ only tested that those are read as you meant, and that each figure is printed in
   would lower the share, and no row's share is below today's.
 - *`target`* says "already met" exactly if today's share is enough.
   - A required rate lies between zero and one. So does the rounded rate that you're told, and that
-    rate meets the target too. The share and the cost after "Then" are those of the unrounded rate.
+    rate meets the target too. The share and the cost after "Then" are those of that rounded rate.
   - If any rate above 0% is said to do, today's is 0%, and every higher one gives the same share,
     which meets the target.
   - If a target is out of reach, no rate from 0% to 100% meets it, or beats the share that's called

@@ -571,12 +571,12 @@ test "target rounds a required rate so that it's enough" with scenarios {
     expect run_command("target looping --step Lead->Demo --share 40%") == answered("""
       The target of 40% is reachable.
       Lead -> Demo has to rise from 50.00% to 57.15% (+7.15 pt).
-      Then 40.00% of leads from Lead end in Won, at a cost of 70.50 each.
+      Then 40.01% of leads from Lead end in Won, at a cost of 70.50 each.
       """)
     expect run_command("target looping --step Lead->Lost --share 40%") == answered("""
       The target of 40% is reachable.
       Lead -> Lost has to fall from 50.00% to 42.85% (-7.15 pt).
-      Then 40.00% of leads from Lead end in Won, at a cost of 70.50 each.
+      Then 40.01% of leads from Lead end in Won, at a cost of 70.50 each.
       """)
   })
 }

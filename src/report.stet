@@ -228,9 +228,10 @@ pub fn verdict(funnel: Funnel, goal: Goal, step: Step, wanted: Percent, style: S
   today = fixes.score(funnel, goal)
   answer = match target.solve(funnel, goal, step, wanted.share) {
     :already_met => "already met.\n{name} can stay at {rate_to_keep(rate, style)}."
-    :reachable(needed, reached) => {
+    :reachable(needed) => {
       from = round_away(rate, needed, style)
       told = round_away(needed, rate, style)
+      reached = fixes.score_at(funnel, goal, step, told)
       rounding = rounding_for(reached.share, wanted.share, style)
       "reachable.\n{name} has to {movement(from, told, style)}.\n"
         + "Then {describe(funnel, goal, reached, style, rounding)}."

@@ -1,5 +1,5 @@
 // Solves for the rate that one step needs in order to meet a target.
-import ./fixes { Goal, Score, score, score_at }
+import ./fixes { Goal, score, score_at }
 import ./fraction { Fraction }
 import ./funnel { Funnel, Step }
 import ./proofs/journeys
@@ -8,7 +8,7 @@ import ./rates
 
 pub type Verdict =
   | already_met
-  | reachable(rate: Fraction, result: Score)
+  | reachable(rate: Fraction)
   // The step is a trap's first way out, so all the rates above 0 give the same share.
   | any_rise(share: Fraction)
   | out_of_reach(Shortfall)
@@ -21,25 +21,22 @@ pub fn solve(funnel: Funnel, goal: Goal, step: Step, target: Fraction) -> Verdic
   claim (result is :already_met) == target.at_most(score(funnel, goal).share)
 
   // A target is reachable only if the required rate lies between zero and one.
-  claim if result is :reachable(rate, _) { 0 <= rate.top() <= rate.bottom() }
+  claim if result is :reachable(rate) { 0 <= rate.top() <= rate.bottom() }
 
   // That rate meets the target exactly.
-  claim if result is :reachable(rate, _) {
+  claim if result is :reachable(rate) {
     reached = score_at(funnel, goal, step, rate).share
     target.at_most(reached) and reached.at_most(target)
   }
 
   // So does every rate that's further from today's in the same direction, as a rounded one is.
-  claim if result is :reachable(needed, _) {
+  claim if result is :reachable(needed) {
     every rate: Fraction {
       if is_past(rate, needed, from: rates.rate_of(funnel, step)) {
         if score_at(funnel, goal, step, rate) returns tried { target.at_most(tried.share) }
       }
     }
   }
-
-  // The share and the cost that come with that rate are its own.
-  claim if result is :reachable(rate, reached) { reached == score_at(funnel, goal, step, rate) }
 
   // If any rise will do, the rate is 0 today, and every rate above 0 gives a share that's enough.
   claim if result is :any_rise(share) {
@@ -102,7 +99,7 @@ pub fn solve(funnel: Funnel, goal: Goal, step: Step, target: Fraction) -> Verdic
     reached = score_at(funnel, goal, step, rate)
     if reached.share.compare(target) != 0 { panic("the required rate meets the target") }
     proof shape.going_further_is_enough(question, now, Point { rate, share: reached.share }, target)
-    return :reachable(rate, reached)
+    return :reachable(rate)
   }
 
   if curve.at_zero.compare(target) >= 0 or curve.at_one.compare(target) >= 0 {

@@ -13,7 +13,7 @@ fn verdict(lines: Str, from: Str, to: Str, target: Fraction) -> Text {
 
   match solve(read, Goal { start: 1, outcome: 0 }, step, target) {
     :already_met => "met"
-    :reachable(rate, _) => "rate {rate.exact_text()}"
+    :reachable(rate) => "rate {rate.exact_text()}"
     :any_rise(share) => "any rise gives {share.exact_text()}"
     :out_of_reach(short) => "needs {short.needed?.exact_text() else "none"}, "
       + "best {short.best_share.exact_text()} at {short.best_rate.exact_text()}"
@@ -72,7 +72,7 @@ test "the model agrees with every verdict" (
     :already_met => {
       expect arrivals_within(sketch.rates(), start, 24)[0] > wanted - 1e-9
     }
-    :reachable(rate, _) => {
+    :reachable(rate) => {
       estimate = rate.numerator.divide_to_float(rate.denominator) else panic("it's from 0 to 1")
       expect is_close(target, arrivals_within(sketch.rates_with(from, to, estimate), start, 24)[0])
     }
