@@ -833,6 +833,31 @@ test "--csv prints just the table of steps, with a gain that's a number" with sc
   })
 }
 
+test "steps --csv says on standard error where a sorted file's leads start" with scenarios {
+  with_tool(() => {
+    aside = """
+      Warning: Legal has no recorded exits, so its leads count as stuck.
+      Today, 76.51% of leads from Demo end in Lost, at a cost of 260.60 each.
+      """
+    sorted = pipeline.lines().sorted().join("\n")
+    expect run_command("steps - --csv", input: sorted) == printed_with_aside(aside, """
+      Step,Rate,New rate,Lost,Gain,Cost per Lost,Lost at 0%,Lost at 100%
+      Demo -> Proposal,44.44%,43.44%,77.09%,+0.58%,255.07,100.00%,40.00%
+      Proposal -> Won,40.00%,39.00%,76.94%,+0.43%,259.71,95.23%,53.82%
+      Demo -> Lost,33.33%,34.33%,76.92%,+0.41%,256.47,61.39%,100.00%
+      Proposal -> Lost,30.00%,31.00%,76.89%,+0.38%,258.83,64.45%,100.00%
+      Demo -> Nurture,22.22%,23.22%,76.80%,+0.29%,257.98,70.00%,100.00%
+      Proposal -> Legal,5.00%,4.00%,76.78%,+0.27%,260.04,77.87%,53.82%
+      Proposal -> Demo,25.00%,26.00%,76.70%,+0.19%,261.31,72.29%,100.00%
+      Nurture -> Lead,37.50%,36.50%,76.54%,+0.03%,260.12,77.50%,73.75%
+      Nurture -> Lost,62.50%,63.50%,76.54%,+0.03%,260.12,73.75%,77.50%
+      Lead -> Demo,40.00%,39.00%,76.53%,+0.02%,260.25,77.50%,75.17%
+      Lead -> Lost,30.00%,31.00%,76.52%,+0.02%,260.35,75.97%,77.50%
+      Lead -> Nurture,30.00%,31.00%,76.52%,+0.01%,260.45,76.23%,77.50%
+      """)
+  })
+}
+
 test "--csv quotes a name with a comma or a double quote, in the header too" with scenarios {
   with_tool(() => {
     names = """
