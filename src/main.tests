@@ -1,6 +1,6 @@
 // These tests run the real main on a simulated machine.
 import server/scenarios { CommandResult, run_command, start_command, write_file }
-import ./model { Pick }
+import ./model { Drawing, Pick }
 
 // Multiplying the rates says that 1/4 of the leads are won, but those who return make it 1/3.
 const looping = """
@@ -925,6 +925,35 @@ test "--csv gives every warning on standard error, and none in the table" with s
       Warning: no move leads to Laed, so check the spelling unless leads start there.
 
       """
+  })
+}
+
+test "beside a CSV file are the ordinary warnings, and for plain steps its start and outcome" (
+  drawing: Drawing,
+  from: Pick?,
+  wanted: Pick?,
+) with scenarios {
+  var goal = ""
+  if from is some(pick) { goal.add(" --from {drawing.name(drawing.stage(pick))}") }
+  if wanted is some(pick) { goal.add(" --outcome {drawing.name(drawing.outcome(pick))}") }
+
+  with_tool(() => {
+    write_file("drawn", drawing.text())
+    plain_steps = "steps{goal} --places 1"
+    for command in [plain_steps, "solve{goal}", "forecast", "steps --profit"] {
+      ordinary = run_command("{command} drawn")
+      answer = run_command("{command} drawn --csv")
+
+      // These two refuse a drawing that lacks leads, or has no ranking by profit.
+      if answer.exit_code == 1 and command is "forecast" | "steps --profit" { continue }
+
+      aside = ordinary.stdout.lines().filter(line => {
+        line.starts_with("Warning: ") or (command == plain_steps and line.starts_with("Today, "))
+      })
+
+      expect answer.exit_code == 0 and answer.stderr.lines() == aside
+      expect not answer.stdout.contains("Today")
+    }
   })
 }
 
