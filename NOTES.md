@@ -51,7 +51,8 @@
   `solve`'s rows. A move with a count of 0 counts here. It may name true second sources.
 - Any line with an arrow is a move, so `cost Demo -> Won: 8` is one from a stage called "cost Demo".
 - Warnings come first in every command's output, and don't change the exit code. With `--csv` they
-  go to standard error, so that rules 3 and 8 hold and the file has only the table.
+  go to standard error, so that rules 3 and 8 hold and the file has only the table. The "Today, …"
+  line of plain `steps --csv` follows them there, with no blank line between.
 - The cost per outcome is the cost of all leads divided among those that reach it, or "-" if none do.
 - When one rate changes, the stage's other exits shrink or grow in proportion to their counts. If it
   has no other recorded exit, the leads that don't take the step are stuck.

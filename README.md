@@ -8,7 +8,10 @@ current stage.
 Build it with `stet build -o tmp/leads`.
 
 ## Describe the funnel
-Write a text file with lines like these, in any order. A line that begins with # is a comment.
+Write a text file with lines like these. They may come in any order, but the order picks the default
+start and outcome: where the first move is from, and the first outcome that's listed. So sorting the
+file can change the question, unless you give `--from` and `--outcome`. A line that begins with # is
+a comment.
 
     Lead -> Demo: 400
     Demo -> Lead: 90
@@ -106,7 +109,8 @@ shows whichever pays more. So it may advise fewer wins, where they cost more tha
     …
 
 **`--csv`** prints just the table of `forecast` or `steps`, or the first one of `solve`, for a
-spreadsheet. Any warnings go to standard error, so you still see them.
+spreadsheet. Any warnings go to standard error, so you still see them. Plain `steps` follows them with
+its "Today, …" line, which names the start and the outcome that it ranked.
 
     $ tmp/leads forecast examples/software.funnel --csv > q3.csv
     Warning: Legal has no recorded exits, so its leads count as stuck.
@@ -235,11 +239,12 @@ The proofs that compare one rate with another are in src/proofs/, starting from 
   them in order, and that each command excuses its own start, if it has one, and no other.
 - On generated funnels with commas, quotes and spaces in their names: that the csv library reads
   `--csv` as one table, with the cells of the ordinary one.
+- On generated funnels: that with `--csv`, standard error has just the warnings, and for plain
+  `steps` the "Today, …" line.
 - On both shapes with campaigns, in four orders of their lines: that every command gives the same
   rows, in about the same time.
 - For every Unicode character: that a name with it is refused, or is the same in both tables.
 - On one small file: that an invisible character anywhere, or other spacing in a name, never changes
   the figures.
-- By examples: which lines are refused, the options and exit codes, where the warnings go with
-  `--csv`, when an impossible target has no rate at all, and the rounding and wording of the rest of
-  the text.
+- By examples: which lines are refused, the options and exit codes, when an impossible target has
+  no rate at all, and the rounding and wording of the rest of the text.

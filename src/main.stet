@@ -175,6 +175,10 @@ fn run(options: Options) {
   }
 
   if options.csv { warn_aside(warnings) }
+  if options.csv and options.command is :steps(_, steps) and not steps.profit {
+    io.print_error(report.baseline(funnel, goal, fixes.score(funnel, goal), style))
+  }
+
   output = if options.csv { answer } else { warnings + answer }
   io.with_stdout(print => print(output)) catch e {
     fail Failure.write_failed("the output is incomplete: {e.text()}")

@@ -814,7 +814,8 @@ test "--csv prints just the table of solve or forecast" with scenarios {
 
 test "--csv prints just the table of steps, with a gain that's a number" with scenarios {
   with_tool(() => {
-    expect run_command("steps - --csv", input: quarter) == printed("""
+    today = "Today, 11.11% of leads from Lead end in Won, at a cost of 370.00 each."
+    expect run_command("steps - --csv", input: quarter) == printed_with_aside(today, """
       Step,Rate,New rate,Won,Gain,Cost per Won,Won at 0%,Won at 100%
       Sales demo -> Won,25.00%,26.00%,11.54%,+0.43%,355.77,0.00%,40.00%
       Lead -> Sales demo,40.00%,41.00%,11.42%,+0.31%,368.78,0.00%,33.33%
@@ -900,9 +901,12 @@ test "--csv has the columns and rounding of a forecast with no value" with scena
 test "--csv leaves a pt in a name alone, and takes a start and an outcome" with scenarios {
   with_tool(() => {
     plans = "outcome Won\noutcome 1 pt\nAd -> 5 pt: 1\n5 pt -> 1 pt: 1\n5 pt -> Won: 3"
-    warning = "Warning: no move leads to Ad, so check the spelling unless leads start there."
+    aside = """
+      Warning: no move leads to Ad, so check the spelling unless leads start there.
+      Today, 25.00% of leads from 5 pt end in 1 pt, at a cost of 0.00 each.
+      """
     expect run_command(`--csv steps - --from "5 pt" --outcome "1 pt"`, input: plans)
-      == printed_with_aside(warning, """
+      == printed_with_aside(aside, """
         Step,Rate,New rate,1 pt,Gain,Cost per 1 pt,1 pt at 0%,1 pt at 100%
         5 pt -> 1 pt,25.00%,26.00%,26.00%,+1.00%,0.00,0.00%,100.00%
         5 pt -> Won,75.00%,74.00%,26.00%,+1.00%,0.00,100.00%,0.00%
@@ -914,17 +918,19 @@ test "--csv leaves a pt in a name alone, and takes a start and an outcome" with 
 test "--csv gives every warning on standard error, and none in the table" with scenarios {
   with_tool(() => {
     flawed = "{snagged}\nLaed -> Won: 1\nvalue Won: 5\nleads Lead: 4"
-    answer =
-      run_command("{each("solve", "forecast", "steps", "steps --profit")} - --csv", input: flawed)
+    command = each("solve", "forecast", "steps", "steps --profit")
+    answer = run_command("{command} - --csv", input: flawed)
     lines = answer.stdout.lines()
     expect answer.exit_code == 0 and lines[0].cut(',').0 is "From" | "Step"
     expect lines.all(line => line.count(",") == lines[0].count(","))
-    expect answer.stderr == """
+    warnings = """
       Warning: Legal has no recorded exits, so its leads count as stuck.
       Warning: leads circle forever in Ping, Pong, so they count as stuck.
       Warning: no move leads to Laed, so check the spelling unless leads start there.
 
       """
+    today = "Today, 50.00% of leads from Lead end in Won, at a cost of 14.00 each.\n"
+    expect answer.stderr == if command == "steps" { warnings + today } else { warnings }
   })
 }
 

@@ -161,8 +161,13 @@ pub fn steps(
   }
 
   if layout is :csv { return sheet.write(rows) }
-  "Today, {describe(funnel, goal, today, style, :half_up)}.\n"
+  "{baseline(funnel, goal, today, style)}\n"
     + "With one rate moved by {points} the way that helps, best first:\n\n{table(rows)}"
+}
+
+// The sentence that says what `steps` ranks. Its table doesn't name the start.
+pub fn baseline(funnel: Funnel, goal: Goal, today: Score, style: Style) -> Text {
+  "Today, {describe(funnel, goal, today, style, :half_up)}."
 }
 
 // Shows the profit of all the leads if each rate alone moved by `points` the way that pays.
