@@ -673,6 +673,28 @@ test "a share that misses its target isn't rounded up to it" with scenarios {
   })
 }
 
+test "the best share is rounded as today's is" with scenarios {
+  with_tool(() => {
+    legal = "outcome Won\noutcome Lost\nLead -> Won: 200000\nLead -> Lost: 100000\nLead -> Legal: 1"
+    expect run_command("target - --step Legal->Won --share 70%", input: legal) == printed("""
+      Warning: Legal has no recorded exits, so its leads count as stuck.
+
+      Today, 66.67% of leads from Lead end in Won, at a cost of 0.00 each.
+      The target of 70% is not reachable by this step alone.
+      Legal -> Won would need a rate of 1000070.00%.
+      The best that it can give is 66.67%, at a rate of 100.00%.
+      """)
+    expect run_command("target - --step Legal->Won --share 66.67%", input: legal) == printed("""
+      Warning: Legal has no recorded exits, so its leads count as stuck.
+
+      Today, 66.66% of leads from Lead end in Won, at a cost of 0.00 each.
+      The target of 66.67% is not reachable by this step alone.
+      Legal -> Won would need a rate of 1066.67%.
+      The best that it can give is 66.66%, at a rate of 100.00%.
+      """)
+  })
+}
+
 test "a share that meets its target isn't rounded down below it" with scenarios {
   with_tool(() => {
     tenth = "Lead -> Won: 1\nLead -> Lost: 9\ncost Lead: 31\noutcome Won\noutcome Lost\n"
