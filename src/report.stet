@@ -228,6 +228,19 @@ pub fn verdict(funnel: Funnel, goal: Goal, step: Step, wanted: Percent, style: S
     keeps_side(share, wanted.share, shown, rounding)
   }
 
+  // The best share never reads as meeting the target, or as less than today's.
+  claim before shortfall(_, short, shown, rounding) {
+    if shown.as_printed(short.best_share, rounding) returns best { not wanted.share.at_most(best) }
+  }
+
+  claim every shortfall(_, short, shown, best_rounding) returned _ {
+    every describe(_, _, scored, _, rounding) returned _ {
+      if shown.as_printed(short.best_share, best_rounding) returns best {
+        if shown.as_printed(scored.share, rounding) returns now { now.at_most(best) }
+      }
+    }
+  }
+
   name = step_name(funnel, step)
   rate = rates.rate_of(funnel, step)
   today = fixes.score(funnel, goal)
@@ -245,7 +258,8 @@ pub fn verdict(funnel: Funnel, goal: Goal, step: Step, wanted: Percent, style: S
       "reachable.\n{way_out(name, share, style, rounding_for(share, wanted.share, style))}"
     :out_of_reach(short) if short.best_share.compare(today.share) == 0 =>
       "not reachable by this step alone.\nNo rate of {name} does better than today's."
-    :out_of_reach(short) => "not reachable by this step alone.\n{shortfall(name, short, style)}"
+    :out_of_reach(short) =>
+      "not reachable by this step alone.\n{shortfall(name, short, style, :floor)}"
   }
 
   rounding = rounding_for(today.share, wanted.share, style)
@@ -297,14 +311,14 @@ fn way_out(name: Str, share: Fraction, style: Style, rounding: Round) -> Text {
 }
 
 // An impossible rate is rounded outward and the best share down, so that neither looks good enough.
-fn shortfall(name: Str, short: Shortfall, style: Style) -> Text {
+fn shortfall(name: Str, short: Shortfall, style: Style, rounding: Round) -> Text {
   reason = if short.needed is some(rate) {
     "{name} would need a rate of {style.percent(rate, :up)}."
   } else {
     "No rate of {name} would meet it."
   }
 
-  "{reason}\nThe best that it can give is {style.percent(short.best_share, :floor)}, "
+  "{reason}\nThe best that it can give is {style.percent(short.best_share, rounding)}, "
     + "at a rate of {style.percent(short.best_rate)}."
 }
 

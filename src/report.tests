@@ -347,7 +347,11 @@ fn expect_shares_agree(drawing: Drawing, goal: Goal, step: Step, aim: Percent, p
   }
 
   if text.contains("it can give is ") {
-    expect percent_after("it can give is ", text).compare(aim.share) < 0
+    best = percent_after("it can give is ", text)
+    expect best.compare(percent_after("Today, ", text)) >= 0 and best.compare(aim.share) < 0
+
+    at_best = drawing.model().share_at(goal, step, percent_after("at a rate of ", text))
+    expect_same_side(best, at_best, aim, places)
   }
 }
 
@@ -370,6 +374,24 @@ test "a printed share meets the target exactly if the true one does" (
     for rounding in [Round.floor, Round.ceiling] {
       aim = percent_of(Style.rounded(aim_places).percent(near, rounding))
       expect_shares_agree(drawing, goal, step, aim, places)
+    }
+  }
+}
+
+// These targets are often far out of reach, where they don't decide how the best share is rounded.
+test "the best share is rounded like today's, and is never printed below it" (
+  drawing: Drawing,
+  start: Pick,
+  wanted: Pick,
+  from: Pick,
+  points: Points,
+  places: Places,
+) {
+  goal = Goal { start: drawing.stage(start), outcome: drawing.outcome(wanted) }
+  for to in 0..drawing.size() {
+    step = Step { from: drawing.stage(from), to }
+    for aim in ["{points}%", "100%"] {
+      expect_shares_agree(drawing, goal, step, percent_of(aim), places)
     }
   }
 }
