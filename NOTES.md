@@ -17,7 +17,8 @@
 7. No row of plain `steps` leaves my share lower than it is today.
 8. A stage that no move leads to is always named in a warning, unless it's this run's start, by
    `--from` or by default, or has a `leads` line, even of 0. `forecast` and `--profit` have no start.
-9. A share that `target` prints is at least the target exactly if the true share is.
+9. A share that `target` prints is at least the target exactly if the true share is. The best share
+   is never printed below today's.
 10. A forecast counts every lead once: each row's outcomes and stuck add up to exactly its leads, as
     printed too.
 11. No row of `steps --profit` has less profit than today.
@@ -92,8 +93,9 @@
 - A required rate and today's rate are rounded away from each other, and the change is the
   difference of the two as they're printed, so that it's enough. So `target` can say "rise from
   66.66%" of a rate that `steps` gives as 66.67%.
-- `target` rounds a share half up, unless that puts it on the wrong side of the target, and then
-  rounds it the other way. So today's share can differ from another command's in its last digit.
-- An impossible rate is rounded away from zero, and the best share down. The rest round half up.
+- `target` rounds each share, the best one too, half up, unless that puts it on the wrong side of the
+  target, and then rounds it the other way. So today's share can differ from another command's in its
+  last digit.
+- An impossible rate is rounded away from zero. The rest round half up.
 - There's no limit on a funnel's size, and the times in README.md are good enough. They hold in any
   order of the file's lines.

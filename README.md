@@ -198,7 +198,8 @@ only tested that those are read as you meant, and that each figure is printed in
   - If a target is out of reach, no rate from 0% to 100% meets it, or beats the share that's called
     the best. Any rate that it's said to need is below 0% or above 100%.
   - Today's share, the one after "Then" and the one that any rise gives are each rounded to at least
-    the target exactly if they meet it.
+    the target exactly if they meet it. The best share is rounded to less than a target that's out of
+    reach, and to no less than today's share is.
 - *`forecast`* picks exactly the stages with more than 0 leads, in order.
   - A stage's shares and cost are those above, for its own leads. Its revenue is the sum of each
     outcome's arrivals times its value, and its profit is that less the cost. The loss is endless
@@ -230,8 +231,7 @@ The proofs that compare one rate with another are in src/proofs/, starting from 
   - The printed warnings, tables and advice, including that each figure is in its own row and
     column, the gains, the order of ties, the change in points that a target needs, and the rate
     that an impossible target would need.
-  - That the best share is printed below a target that's out of reach, and that the other shares in
-    `target` are rounded half up wherever that keeps them on their side of it.
+  - That the shares in `target` are rounded half up wherever that keeps them on their side of it.
   - That a forecast's Total is the sum of its rows, that its `--exact` numbers add up to its leads,
     and that the rounded ones go by largest remainder, with ties to the first.
   - That each line of the file ends up in the funnel with its own names and number, in any order.

@@ -14,6 +14,8 @@ import ./stuck
 import ./style { Style }
 import ./target { Shortfall }
 
+part proofs/report
+
 // With :csv, a report is just its first table, with no sentences.
 pub type Layout = text | csv
 
@@ -258,8 +260,11 @@ pub fn verdict(funnel: Funnel, goal: Goal, step: Step, wanted: Percent, style: S
       "reachable.\n{way_out(name, share, style, rounding_for(share, wanted.share, style))}"
     :out_of_reach(short) if short.best_share.compare(today.share) == 0 =>
       "not reachable by this step alone.\nNo rate of {name} does better than today's."
-    :out_of_reach(short) =>
-      "not reachable by this step alone.\n{shortfall(name, short, style, :floor)}"
+    :out_of_reach(short) => {
+      proof misses_keep_their_order(today.share, short.best_share, wanted.share, style)
+      rounding = rounding_for(short.best_share, wanted.share, style)
+      "not reachable by this step alone.\n{shortfall(name, short, style, rounding)}"
+    }
   }
 
   rounding = rounding_for(today.share, wanted.share, style)
@@ -278,6 +283,9 @@ spec fn keeps_side(share: Fraction, wanted: Fraction, style: Style, rounding: Ro
 fn rounding_for(share: Fraction, wanted: Fraction, style: Style) -> Round {
   claim keeps_side(share, wanted, style, result)
   claim if keeps_side(share, wanted, style, :half_up) { result is :half_up }
+  claim if 0 <= share.top() and not wanted.at_most(share) {
+    if style.as_printed(share, result) returns printed { shows_miss(printed, share, wanted, style) }
+  }
 
   is_met = share.compare(wanted) >= 0
   looks_met = style.as_printed(share, :half_up).compare(wanted) >= 0
@@ -310,7 +318,7 @@ fn way_out(name: Str, share: Fraction, style: Style, rounding: Round) -> Text {
     + "Any such rate gives {style.percent(share, rounding)}."
 }
 
-// An impossible rate is rounded outward and the best share down, so that neither looks good enough.
+// An impossible rate is rounded outward, so that it doesn't look possible.
 fn shortfall(name: Str, short: Shortfall, style: Style, rounding: Round) -> Text {
   reason = if short.needed is some(rate) {
     "{name} would need a rate of {style.percent(rate, :up)}."

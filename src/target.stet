@@ -64,6 +64,11 @@ pub fn solve(funnel: Funnel, goal: Goal, step: Step, target: Fraction) -> Verdic
       }
   }
 
+  // Today's share doesn't beat it either.
+  claim if result is :out_of_reach(short) and rates.rate_of(funnel, step) returns _ {
+    score(funnel, goal).share.at_most(short.best_share)
+  }
+
   // The rate that it would need is an impossible one.
   claim if result is :out_of_reach(short) and short.needed is some(rate) {
     rate.top() < 0 or rate.top() > rate.bottom()
