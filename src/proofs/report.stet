@@ -25,14 +25,9 @@ proof fn misses_keep_their_order(low: Fraction, high: Fraction, wanted: Fraction
       }
     }
   } by {
-    if style is :rounded(_) {
-      if -high.bottom() < 2 * overshoot(higher, high) {
-        nearest_is_no_lower(low, high, lower, higher)
-      } else {
-        prove lower.top() * wanted.bottom() < (higher.top() + 1) * wanted.bottom()
-      }
-
-      prove lower.top() <= higher.top()
+    // If `higher` isn't the nearest figure, it's the last one that misses, and `lower` misses too.
+    if style is :rounded(_) and -high.bottom() < 2 * overshoot(higher, high) {
+      nearest_is_no_lower(low, high, lower, higher)
     }
   }
 }
@@ -45,7 +40,6 @@ proof fn nearest_is_no_lower(low: Fraction, high: Fraction, lower: Fraction, nea
   whole = nearest.bottom()
   both = low.bottom() * high.bottom()
   prove (2 * lower.top() - 1) * both <= 2 * low.top() * whole * high.bottom()
-  prove low.top() * whole * high.bottom() <= high.top() * whole * low.bottom()
+  prove low.top() * whole * high.bottom() <= high.top() * whole * low.bottom()  // as low <= high
   prove 2 * high.top() * whole * low.bottom() < (2 * nearest.top() + 1) * both
-  prove (2 * lower.top() - 1) * both < (2 * nearest.top() + 1) * both
 }
