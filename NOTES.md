@@ -1,9 +1,7 @@
 # Notes
 
 ## Open questions
-- Should `--csv` mark a name that begins with `=`, `+`, `-` or `@`? A spreadsheet may run it as a
-  formula, and may read a name such as `3-4` as a date. The usual cure is a `'` in front, but then
-  it isn't the name that the ordinary table shows. So names are written as they are.
+None.
 
 ## Rules that must always hold
 1. From every stage, the shares of all outcomes, including being stuck forever, add up to exactly
@@ -16,7 +14,8 @@
 6. A line that the program can't understand is refused, and never skipped or guessed at.
 7. No row of plain `steps` leaves my share lower than it is today.
 8. A stage that no move leads to is always named in a warning, unless it's this run's start, by
-   `--from` or by default, or has a `leads` line, even of 0. `forecast` and `--profit` have no start.
+   `--from` or by default, or has a `leads` line, even of 0. `forecast` and `--profit` have no
+   start.
 9. A share that `target` prints is at least the target exactly if the true share is. The best share
    is never printed below today's.
 10. A forecast counts every lead once: each row's outcomes and stuck add up to exactly its leads, as
@@ -33,8 +32,8 @@
 - A `-`, `<` or `>` that touches an arrow is refused, as in `A --> B` or `A <-> B`. A name that
   begins or ends with one needs a space there.
 - A comment with a line break in it other than LF or CR LF is refused, since it may hide a line.
-- A move that's listed twice is added up. A second cost, value, `leads` or outcome line for a name
-  is refused, and so is one for a name that's in no move, since that's probably a typo.
+- A second cost, value, `leads` or outcome line for a name is refused, and so is one for a name
+  that's in no move, since that's probably a typo.
 - Counts and leads are plain digits, and costs and values are decimals with no sign. A stage with no
   cost is free.
 - A value for a stage is refused, and so are leads for an outcome. Stuck leads bring nothing, and nor
@@ -93,9 +92,9 @@
 - A required rate and today's rate are rounded away from each other, and the change is the
   difference of the two as they're printed, so that it's enough. So `target` can say "rise from
   66.66%" of a rate that `steps` gives as 66.67%.
-- `target` rounds each share, the best one too, half up, unless that puts it on the wrong side of the
-  target, and then rounds it the other way. So today's share can differ from another command's in its
-  last digit.
+- `target` rounds each share, the best one too, half up, unless that puts it on the wrong side of
+  the target, and then rounds it the other way. So today's share can differ from another command's
+  in its last digit.
 - An impossible rate is rounded away from zero. The rest round half up.
 - There's no limit on a funnel's size, and the times in README.md are good enough. They hold in any
   order of the file's lines.

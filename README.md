@@ -10,8 +10,7 @@ Build it with `stet build -o tmp/leads`.
 ## Describe the funnel
 Write a text file with lines like these. They may come in any order, but the order picks the default
 start and outcome: where the first move is from, and the first outcome that's listed. So sorting the
-file can change the question, unless you give `--from` and `--outcome`. A line that begins with # is
-a comment.
+file can change the question, unless you give `--from` and `--outcome`.
 
     Lead -> Demo: 400
     Demo -> Lead: 90
@@ -26,6 +25,10 @@ a comment.
 A move has the number of times that it was made, and a cost is for one visit. A value is what one
 lead brings by ending in that outcome, and `leads` is how many are in that stage now. Only `forecast`
 and `steps --profit` need those two.
+
+- A line that begins with # is a comment, even `#1 Priority -> Won: 4`.
+- A move that's listed twice is added up, with no warning.
+- A point is always a decimal point, so a cost of `1.500` is one and a half.
 
 Any name that isn't an outcome is a stage. So a misspelled name makes a new stage, and every command
 warns of the stages that no move leads to, apart from this run's start and any with a `leads` line,
@@ -109,8 +112,8 @@ shows whichever pays more. So it may advise fewer wins, where they cost more tha
     …
 
 **`--csv`** prints just the table of `forecast` or `steps`, or the first one of `solve`, for a
-spreadsheet. Any warnings go to standard error, so you still see them. Plain `steps` follows them with
-its "Today, …" line, which names the start and the outcome that it ranked.
+spreadsheet. Any warnings go to standard error, so you still see them. Plain `steps` follows them
+with its "Today, …" line, which names the start and the outcome that it ranked.
 
     $ tmp/leads forecast examples/software.funnel --csv > q3.csv
     Warning: Legal has no recorded exits, so its leads count as stuck.
@@ -121,9 +124,12 @@ its "Today, …" line, which names the start and the outcome that it ranked.
 
 The cells are those of the ordinary table, except that a gain of +0.23 pt is +0.23%. A cell with a
 comma or a double quote is put in double quotes, with its own doubled. Names are otherwise written
-as they are, in UTF-8, so a spreadsheet may take one that begins with `=`, `+`, `-` or `@` for a
-formula. If today's cost is endless, `steps --profit --csv` has nothing to rank, and fails with exit
-code 1. A run that's refused leaves the file empty.
+as they are, in UTF-8, even one that looks like a formula, a column's heading or Total. So a
+spreadsheet may run a name that begins with `=`, `+`, `-` or `@`, an outcome called Cost gives two
+columns that heading, and a stage called Total gives a forecast two such rows.
+
+If today's cost is endless, `steps --profit --csv` has nothing to rank, and fails with exit code 1.
+A run that's refused leaves the file empty.
 
 | Option | What it does |
 |-|-|
@@ -198,8 +204,8 @@ only tested that those are read as you meant, and that each figure is printed in
   - If a target is out of reach, no rate from 0% to 100% meets it, or beats the share that's called
     the best. Any rate that it's said to need is below 0% or above 100%.
   - Today's share, the one after "Then" and the one that any rise gives are each rounded to at least
-    the target exactly if they meet it. The best share is rounded to less than a target that's out of
-    reach, and to no less than today's share is.
+    the target exactly if they meet it. The best share is rounded to less than a target that's out
+    of reach, and to no less than today's share is.
 - *`forecast`* picks exactly the stages with more than 0 leads, in order.
   - A stage's shares and cost are those above, for its own leads. Its revenue is the sum of each
     outcome's arrivals times its value, and its profit is that less the cost. The loss is endless

@@ -900,6 +900,26 @@ test "--csv quotes a name with a comma or a double quote, in the header too" wit
   })
 }
 
+test "--csv writes a name as it is, even like a formula, a heading or Total" with scenarios {
+  with_tool(() => {
+    lookalikes = """
+      outcome Cost
+      #1 Priority -> Cost: 4
+      =1+1 -> Total: 1
+      Total -> Cost: 1
+      cost Total: 1.500
+      leads =1+1: 1
+      leads Total: 1
+      """
+    expect run_command("forecast - --csv", input: lookalikes) == printed("""
+      From,Leads,Cost,(stuck),Cost
+      =1+1,1,1.00,0.00,1.50
+      Total,1,1.00,0.00,1.50
+      Total,2,2.00,0.00,3.00
+      """)
+  })
+}
+
 test "--csv has the columns and rounding of a forecast with no value" with scenarios {
   with_tool(() => {
     thirds = """
