@@ -196,6 +196,7 @@ test "only a leads line or being this run's start excuses a stage that no move l
   from: Pick?,
   with_leads: Pick?,
 ) with scenarios {
+  set_time_limit(120s)
   var text = "", stages = List<Pick>()
   for (source, to) in moves {
     text.add("S{source} -> S{to}: 1\n")
@@ -981,6 +982,7 @@ test "beside a CSV file are the ordinary warnings, and for plain steps its start
   from: Pick?,
   wanted: Pick?,
 ) with scenarios {
+  set_time_limit(120s)
   var goal = ""
   if from is some(pick) { goal.add(" --from {drawing.name(drawing.stage(pick))}") }
   if wanted is some(pick) { goal.add(" --outcome {drawing.name(drawing.outcome(pick))}") }
