@@ -3,81 +3,10 @@
 import cores
 import ./fraction { Fraction }
 import ./funnel { Funnel, Step }
-import ./outlook { Amount, Outlook }
-import ./proofs/flows { Question }
 import ./proofs/journeys
 import ./proofs/shape { Point }
-import ./rates
-
-// What the user wants more of: leads from the stage `start` that end in `outcome`.
-pub data Goal { start: Size, outcome: Size }
-
-pub spec fn Goal.question(self, funnel: Funnel, step: Step) -> Question {
-  Question { funnel, step, start: @start, outcome: @outcome }
-}
-
-// How a funnel does at the goal. `unit_cost` is for each lead that reaches the outcome.
-pub data Score { share: Fraction, unit_cost: Amount?, basis: ProofOnly<Outlook> }
-
-// The share is that of the goal's own start and outcome, in this funnel.
-pub spec fn Score.is_for(self, funnel: Funnel, goal: Goal) -> Bool {
-  goal.outcome < funnel.outcome_count
-    and @basis.describes(funnel, goal.start)
-    and @share.top() == @basis.journey.arrivals[goal.outcome].value()
-    and @share.bottom() == @basis.journey.leads.value()
-}
-
-pub fn score(funnel: Funnel, goal: Goal) -> Score {
-  require goal.outcome < funnel.outcome_count
-  claim result.is_for(funnel, goal)
-  claim result.unit_cost == result.basis.cost_per(funnel, goal.outcome)
-
-  found = Outlook.from_stage(funnel, goal.start)
-  Score {
-    share: found.shares.get(goal.outcome),
-    unit_cost: found.cost_per(funnel, goal.outcome),
-    basis: proof_only(found),
-  }
-}
-
-// The flow equations allow only one share, however they're solved and wherever leads are stopped.
-pub proof fn share_is_unique(funnel: Funnel, goal: Goal, a: Score, b: Score) {
-  require goal.start >= funnel.outcome_count, a.is_for(funnel, goal), b.is_for(funnel, goal)
-
-  spec step = Step { from: goal.start, to: goal.start }
-
-  require rates.rate_of(funnel, step) returns _
-
-  claim a.share.is_same_as(b.share)
-
-  question = goal.question(funnel, step)
-  first = Point { rate: rates.rate_of(funnel, step), share: a.share }
-  second = Point { ..first, share: b.share }
-  journeys.today_is_allowed(question, first.rate, a.basis, a.share)
-  journeys.today_is_allowed(question, first.rate, b.basis, b.share)
-
-  // Each is at a rate that's neither below nor above the other's, so neither is larger.
-  shape.has_no_peak(question, first, second, first)
-  shape.has_no_peak(question, second, first, second)  // the other way around
-}
-
-pub fn score_at(funnel: Funnel, goal: Goal, step: Step, rate: Fraction) -> Score {
-  require goal.start < funnel.places.size
-  claim result.is_for(rates.with_rate(funnel, step, rate), goal)
-  claim result.unit_cost == result.basis.cost_per(rates.with_rate(funnel, step, rate), goal.outcome)
-  claim goal.question(funnel, step).allows(rate, result.share)
-
-  changed = rates.with_rate(funnel, step, rate)
-  scored = score(changed, goal)
-  proof journeys.change_is_allowed(
-    goal.question(funnel, step),
-    rate,
-    changed,
-    scored.basis,
-    scored.share,
-  )
-  scored
-}
+import ./rates { lower, raise }
+import ./scores { Goal, Score, score, score_at }
 
 pub data Fix {
   step: Step,
@@ -203,31 +132,4 @@ fn try_moving(funnel: Funnel, goal: Goal, step: Step, points: Fraction, today: S
     share_if_never: score_at(funnel, goal, step, fraction.zero()).share,
     share_if_always: score_at(funnel, goal, step, fraction.one()).share,
   }
-}
-
-// The rate goes up by `points`, or else to 1.
-pub fn raise(rate: Fraction, points: Fraction) -> Fraction {
-  claim {
-    top = rate.top() * points.bottom() + points.top() * rate.bottom()
-    bottom = rate.bottom() * points.bottom()
-    result.equals(min(top, bottom), bottom)
-  }
-
-  claim if rate.top() <= rate.bottom() and points.top() >= 0 { rate.at_most(result) }
-
-  wanted = rate.add(points)
-  if wanted.compare(fraction.one()) > 0 { fraction.one() } else { wanted }
-}
-
-// The rate goes down by `points`, or else to 0.
-pub fn lower(rate: Fraction, points: Fraction) -> Fraction {
-  claim {
-    top = rate.top() * points.bottom() - points.top() * rate.bottom()
-    result.equals(max(top, 0), rate.bottom() * points.bottom())
-  }
-
-  claim if rate.top() >= 0 and points.top() >= 0 { result.at_most(rate) }
-
-  wanted = rate.sub(points)
-  if wanted.compare(fraction.zero()) < 0 { fraction.zero() } else { wanted }
 }

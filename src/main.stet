@@ -2,12 +2,12 @@
 import cli
 import io
 import system
-import ./fixes { Goal }
 import ./forecast
 import ./funnel { Funnel, Step }
 import ./notation
 import ./percent { Percent }
 import ./report { Layout }
+import ./scores { Goal }
 import ./style { Style }
 
 // Solves a sales funnel with return paths exactly. Its file has lines like these:
@@ -176,7 +176,7 @@ fn run(options: Options) {
 
   if options.csv { warn_aside(warnings) }
   if options.csv and options.command is :steps(_, steps) and not steps.profit {
-    io.print_error(report.baseline(funnel, goal, fixes.score(funnel, goal), style))
+    io.print_error(report.baseline(funnel, goal, scores.score(funnel, goal), style))
   }
 
   output = if options.csv { answer } else { warnings + answer }

@@ -1,11 +1,10 @@
 // What moving any one step's rate does to the profit of all the leads. As in ./fixes, each figure
 // comes from solving the changed funnel afresh.
 import cores
-import ./fixes { lower, raise }
 import ./forecast { Money }
 import ./fraction { Fraction }
 import ./funnel { Funnel, Step }
-import ./rates
+import ./rates { lower, raise }
 
 // `moved` and `profit` are for all of the leads, at the new rate.
 pub data Payoff { step: Step, rate: Fraction, new_rate: Fraction, moved: Money, profit: Fraction }

@@ -28,6 +28,33 @@ pub fn rate_of(funnel: Funnel, step: Step) -> Fraction {
   Fraction(total_count(funnel, other => other == step), exits)
 }
 
+// The rate goes up by `points`, or else to 1.
+pub fn raise(rate: Fraction, points: Fraction) -> Fraction {
+  claim {
+    top = rate.top() * points.bottom() + points.top() * rate.bottom()
+    bottom = rate.bottom() * points.bottom()
+    result.equals(min(top, bottom), bottom)
+  }
+
+  claim if rate.top() <= rate.bottom() and points.top() >= 0 { rate.at_most(result) }
+
+  wanted = rate.add(points)
+  if wanted.compare(fraction.one()) > 0 { fraction.one() } else { wanted }
+}
+
+// The rate goes down by `points`, or else to 0.
+pub fn lower(rate: Fraction, points: Fraction) -> Fraction {
+  claim {
+    top = rate.top() * points.bottom() - points.top() * rate.bottom()
+    result.equals(max(top, 0), rate.bottom() * points.bottom())
+  }
+
+  claim if rate.top() >= 0 and points.top() >= 0 { result.at_most(rate) }
+
+  wanted = rate.sub(points)
+  if wanted.compare(fraction.zero()) < 0 { fraction.zero() } else { wanted }
+}
+
 // The stage's other exits share what's left, in proportion to their counts. If it has none, what's
 // left goes to a dead end that's added after the other places.
 pub fn with_rate(funnel: Funnel, step: Step, rate: Fraction) -> Funnel {

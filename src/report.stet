@@ -1,6 +1,6 @@
 // Lays out the answers as text.
 import unicode
-import ./fixes { Goal, Score }
+import ./fixes
 import ./forecast { Forecast, Money }
 import ./fraction { Fraction }
 import ./funnel { Funnel, Step }
@@ -8,6 +8,7 @@ import ./outlook { Outlook }
 import ./payoffs
 import ./percent { Percent }
 import ./rates
+import ./scores { Goal, Score }
 import ./sheet
 import ./strays
 import ./stuck
@@ -133,7 +134,7 @@ pub fn steps(
   style: Style,
   layout: Layout = :text,
 ) -> Text {
-  today = fixes.score(funnel, goal)
+  today = scores.score(funnel, goal)
   wanted = funnel.name(goal.outcome)
   gain_unit = if layout is :csv { "%" } else { " pt" }  // A spreadsheet reads "1 pt" as text.
   var rows: List<List<Text>> = [
@@ -210,13 +211,13 @@ pub fn verdict(funnel: Funnel, goal: Goal, step: Step, wanted: Percent, style: S
 
   // Bringing the step to the second one meets the target.
   claim before movement(_, told, _) {
-    if fixes.score_at(funnel, goal, step, told) returns tried { wanted.share.at_most(tried.share) }
+    if scores.score_at(funnel, goal, step, told) returns tried { wanted.share.at_most(tried.share) }
   }
 
   // It also gives the share and the cost that are described next.
   claim if succeeds {
     after movement(_, told, _) returned _ {
-      describe(score: fixes.score_at(funnel, goal, step, told)) called
+      describe(score: scores.score_at(funnel, goal, step, told)) called
     }
   }
 
@@ -245,13 +246,13 @@ pub fn verdict(funnel: Funnel, goal: Goal, step: Step, wanted: Percent, style: S
 
   name = step_name(funnel, step)
   rate = rates.rate_of(funnel, step)
-  today = fixes.score(funnel, goal)
+  today = scores.score(funnel, goal)
   answer = match target.solve(funnel, goal, step, wanted.share) {
     :already_met => "already met.\n{name} can stay at {rate_to_keep(rate, style)}."
     :reachable(needed) => {
       from = round_away(rate, needed, style)
       told = round_away(needed, rate, style)
-      reached = fixes.score_at(funnel, goal, step, told)
+      reached = scores.score_at(funnel, goal, step, told)
       rounding = rounding_for(reached.share, wanted.share, style)
       "reachable.\n{name} has to {movement(from, told, style)}.\n"
         + "Then {describe(funnel, goal, reached, style, rounding)}."

@@ -1,10 +1,10 @@
 // Solves for the rate that one step needs in order to meet a target.
-import ./fixes { Goal, score, score_at }
 import ./fraction { Fraction }
 import ./funnel { Funnel, Step }
 import ./proofs/journeys
 import ./proofs/shape { Point, is_past }
 import ./rates
+import ./scores { Goal, score, score_at }
 
 pub type Verdict =
   | already_met
