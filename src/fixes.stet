@@ -1,12 +1,12 @@
 // The value of fixing any one step. Each figure comes from solving the changed funnel afresh, so
 // it's exact even where the change opens or closes a trap.
-import cores
 import ./fraction { Fraction }
 import ./funnel { Funnel, Step }
 import ./proofs/journeys
 import ./proofs/shape { Point }
 import ./rates { lower, raise }
 import ./scores { Goal, Score, score, score_at }
+import ./trials { can_be_compared, is_best_first }
 
 pub data Fix {
   step: Step,
@@ -20,7 +20,9 @@ pub data Fix {
 // Moves each step's rate in turn by `points`, the way that helps. The best comes first, and ties
 // stay in the funnel's order.
 pub fn ranked(funnel: Funnel, goal: Goal, points: Fraction) -> List<Fix> {
-  claim if can_be_compared(result) { is_best_first(result) }
+  claim if can_be_compared(result, fix => fix.moved.share) {
+    is_best_first(result, fix => fix.moved.share)
+  }
 
   // No fix leaves the share lower than it is today.
   claim every fix in result { score(funnel, goal).share.at_most(fix.moved.share) }
@@ -39,55 +41,12 @@ pub fn ranked(funnel: Funnel, goal: Goal, points: Fraction) -> List<Fix> {
     fix == try_moving(funnel, goal, fix.step, points, score(funnel, goal))
   }
 
-  var fixes = try_each(funnel, goal, points, score(funnel, goal))
-  sort_best_first(edit fixes)
-  fixes
-}
-
-fn try_each(funnel: Funnel, goal: Goal, points: Fraction, today: Score) -> List<Fix> {
-  claim result.size == funnel.moves.size
-  claim every at, fix in result { fix.step == funnel.moves[at].step }
-  claim every at, fix in result {
-    fix == try_moving(funnel, goal, funnel.moves[at].step, points, today)
-  }
-
-  cores.map(funnel.moves, move => try_moving(funnel, goal, move.step, points, today))
-}
-
-// This only leaves out shares whose products would have too many digits to fit in memory.
-pub spec fn can_be_compared(fixes: [Fix]) -> Bool {
-  every a in fixes {
-    every b in fixes { is_better(a, b) returns _ }
-  }
-}
-
-pub spec fn is_best_first(fixes: [Fix]) -> Bool {
-  every later in 0..fixes.size {
-    every earlier in 0..later { fixes[later].moved.share.at_most(fixes[earlier].moved.share) }
-  }
-}
-
-fn sort_best_first(edit fixes: List<Fix>) {
-  claim is_permutation(fixes, old fixes)
-  claim if can_be_compared(old fixes) { is_best_first(fixes) }
-
-  prove every a in fixes {
-    every b in fixes {
-      every c in fixes {
-        if a.moved.share.at_most(b.moved.share) and b.moved.share.at_most(c.moved.share) {
-          a.moved.share.at_most(c.moved.share)
-        }
-      }
-    }
-  }
-
-  fixes.sort_with((a, b) => is_better(a, b))
-}
-
-fn is_better(a: Fix, b: Fix) -> Bool {
-  claim result == not a.moved.share.at_most(b.moved.share)
-
-  a.moved.share.compare(b.moved.share) > 0
+  today = score(funnel, goal)
+  trials.best_first(
+    funnel,
+    step => try_moving(funnel, goal, step, points, today),
+    fix => fix.moved.share,
+  )
 }
 
 // `today` is the goal's score with no rate moved.

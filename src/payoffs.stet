@@ -1,12 +1,14 @@
 // What moving any one step's rate does to the profit of all the leads. As in ./fixes, each figure
 // comes from solving the changed funnel afresh.
-import cores
 import ./forecast { Money }
 import ./fraction { Fraction }
 import ./funnel { Funnel, Step }
 import ./rates { lower, raise }
+import ./trials { can_be_compared, is_best_first }
 
-// `moved` and `profit` are for all of the leads, at the new rate.
+// `moved` is the money of all the leads, at the new rate. `profit` is `moved.profit()`, kept
+// because it's known not to be an endless loss, and so that sorting doesn't work it out at each
+// comparison.
 pub data Payoff { step: Step, rate: Fraction, new_rate: Fraction, moved: Money, profit: Fraction }
 
 // `today` is the profit with no rate moved.
@@ -25,8 +27,8 @@ pub fn ranked(funnel: Funnel, points: Fraction) -> Ranking? {
     every payoff in ranking.payoffs { ranking.today.at_most(payoff.profit) }
   }
 
-  claim if result is some(ranking) and can_be_compared(ranking.payoffs) {
-    is_best_first(ranking.payoffs)
+  claim if result is some(ranking) and can_be_compared(ranking.payoffs, payoff => payoff.profit) {
+    is_best_first(ranking.payoffs, payoff => payoff.profit)
   }
 
   // There's a payoff for every move and no other, with that move's own figures.
@@ -47,56 +49,12 @@ pub fn ranked(funnel: Funnel, points: Fraction) -> Ranking? {
   }
 
   :finite(today) = forecast.total(funnel).money.profit() else return none
-  var payoffs = try_each(funnel, points, today)
-  sort_best_first(edit payoffs)
+  payoffs = trials.best_first(
+    funnel,
+    step => try_moving(funnel, step, points, today),
+    payoff => payoff.profit,
+  )
   Ranking { today, payoffs }
-}
-
-fn try_each(funnel: Funnel, points: Fraction, today: Fraction) -> List<Payoff> {
-  claim result.size == funnel.moves.size
-  claim every at, payoff in result {
-    payoff.step == funnel.moves[at].step and today.at_most(payoff.profit)
-  }
-
-  claim every at, payoff in result {
-    payoff == try_moving(funnel, funnel.moves[at].step, points, today)
-  }
-
-  cores.map(funnel.moves, move => try_moving(funnel, move.step, points, today))
-}
-
-// This only leaves out profits whose products would have too many digits to fit in memory.
-pub spec fn can_be_compared(payoffs: [Payoff]) -> Bool {
-  every a in payoffs {
-    every b in payoffs { pays_more(a, b) returns _ }
-  }
-}
-
-pub spec fn is_best_first(payoffs: [Payoff]) -> Bool {
-  every later in 0..payoffs.size {
-    every earlier in 0..later { payoffs[later].profit.at_most(payoffs[earlier].profit) }
-  }
-}
-
-fn sort_best_first(edit payoffs: List<Payoff>) {
-  claim is_permutation(payoffs, old payoffs)
-  claim if can_be_compared(old payoffs) { is_best_first(payoffs) }
-
-  prove every a in payoffs {
-    every b in payoffs {
-      every c in payoffs {
-        if a.profit.at_most(b.profit) and b.profit.at_most(c.profit) { a.profit.at_most(c.profit) }
-      }
-    }
-  }
-
-  payoffs.sort_with((a, b) => pays_more(a, b))
-}
-
-fn pays_more(a: Payoff, b: Payoff) -> Bool {
-  claim result == not a.profit.at_most(b.profit)
-
-  a.profit.compare(b.profit) > 0
 }
 
 fn try_moving(funnel: Funnel, step: Step, points: Fraction, today: Fraction) -> Payoff {
