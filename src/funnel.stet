@@ -50,6 +50,8 @@ pub spec fn exits_among(moves: [Move], from: Int) -> Int {
 
 pub fn Funnel.name(self, place: Size) -> Str { @places[place].name }
 
+pub fn Funnel.step_name(self, step: Step) -> Text { "{@name(step.from)} -> {@name(step.to)}" }
+
 pub fn Funnel.is_outcome(self, place: Size) -> Bool { place < @outcome_count }
 
 // A value of 0 counts.

@@ -2,6 +2,7 @@
 import cli
 import io
 import system
+import ./advice
 import ./forecast
 import ./funnel { Funnel, Step }
 import ./notation
@@ -166,7 +167,7 @@ fn run(options: Options) {
     }
     :steps(_, steps) => report.steps(funnel, goal, steps.by else percent.one_point(), style, layout)
     :target(_, target) => {
-      report.verdict(funnel, goal, find_step(funnel, target.step), target.share, style)
+      advice.verdict(funnel, goal, find_step(funnel, target.step), target.share, style)
     }
     :forecast(_) => {
       require_lines(funnel, needs_value: false)

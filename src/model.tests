@@ -3,9 +3,10 @@
 // traps.
 import big { Integer }
 import ./fraction { Fraction }
-import ./funnel { Funnel }
+import ./funnel { Funnel, Step }
 import ./notation
 import ./outlook { Amount }
+import ./scores { Goal }
 
 // A choice among a few things, which wraps around if there are fewer.
 pub type Pick = Int where 0 <= it <= 6
@@ -148,6 +149,10 @@ pub fn Model.tour(self, start: Size) -> Tour {
 
   paths[start][start] = plus(paths[start][start], :finite(fraction.one()))
   Tour { arrivals: paths[start], outcome_count: @outcome_count, costs: @costs }
+}
+
+pub fn Model.share_at(self, goal: Goal, step: Step, rate: Fraction) -> Fraction {
+  @with_rate(step.from, step.to, rate).tour(goal.start).share(goal.outcome)
 }
 
 pub fn Tour.share(self, outcome: Size) -> Fraction {

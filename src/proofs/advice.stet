@@ -1,5 +1,5 @@
 // Why the best share is never printed below today's.
-part of report
+part of advice
 
 // How far `printed` is above `share`, where `share.bottom()` is one in its last digit.
 spec fn overshoot(printed: Fraction, share: Fraction) -> Int {
