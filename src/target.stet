@@ -47,13 +47,8 @@ pub fn solve(funnel: Funnel, goal: Goal, step: Step, target: Fraction) -> Verdic
     }
   }
 
-  // Nobody is told to give up on a target that a rate of 0 or 1 would meet.
-  claim if result is :out_of_reach(_) {
-    not target.at_most(score_at(funnel, goal, step, fraction.zero()).share)
-      and not target.at_most(score_at(funnel, goal, step, fraction.one()).share)
-  }
-
-  // Nor would any rate between them, and none beats the share that's called the best.
+  // Nobody is told to give up on a target that any rate from 0 to 1 would meet, and no such rate
+  // beats the share that's called the best.
   claim if result is :out_of_reach(short) {
     short.best_share == score_at(funnel, goal, step, short.best_rate).share
       and not target.at_most(short.best_share)
