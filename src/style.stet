@@ -15,11 +15,15 @@ pub fn Style.number(self, value: Fraction, rounding: Round = :half_up) -> Text {
   "{if value.numerator.negative { "-" } else { "" }}{with_point(units.abs(), places)}"
 }
 
-// An exact share is a fraction of one, and not of a hundred.
 pub fn Style.percent(self, share: Fraction, rounding: Round = :half_up) -> Text {
+  @in_hundredths(share, rounding, "%")
+}
+
+// An exact share is a fraction of one, and not of a hundred, so it has no unit.
+fn Style.in_hundredths(self, share: Fraction, rounding: Round, unit: Str) -> Text {
   printed = @as_printed(share, rounding)
   :rounded(places) = self else return printed.exact_text()
-  "{with_point(printed.numerator, places)}%"
+  "{with_point(printed.numerator, places)}{unit}"
 }
 
 // Returns the share that `percent` writes. If it's rounded, its numerator has the digits.
@@ -51,7 +55,7 @@ pub fn Style.change(self, difference: Fraction, unit: Str = " pt") -> Text {
   direction = difference.compare(fraction.zero())
   sign = if direction > 0 { "+" } else if direction < 0 { "-" } else { "" }
   size = Fraction(difference.numerator.abs(), difference.denominator)
-  "{sign}{@percent(size).replace("%", unit)}"
+  "{sign}{@in_hundredths(size, :half_up, unit)}"
 }
 
 pub fn Style.amount(self, amount: Amount?) -> Text {

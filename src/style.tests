@@ -19,6 +19,7 @@ expect Style.exact.percent(ratio(2, 6)) == "1/3"
 expect usual.change(ratio(1, 80)) == "+1.25 pt"
 expect usual.change(ratio(-1, 1_000_000)) == "-0.00 pt"
 expect usual.change(ratio(0, 1)) == "0.00 pt"
+expect usual.change(ratio(1, 80), "%") == "+1.25%"
 expect Style.exact.change(ratio(-1, 80)) == "-1/80"
 
 expect usual.gain(ratio(1, 1000)) == "+0.00"
