@@ -82,7 +82,7 @@ pub fn verdict(funnel: Funnel, goal: Goal, step: Step, wanted: Percent, style: S
 
   rounding = rounding_for(today.share, wanted.share, style)
   "Today, {describe(funnel, goal, today, style, rounding)}.\n"
-    + "The target of {wanted} is {answer}\n"
+    + "The target of {wanted} is {answer}"
 }
 
 // As it's printed with this rounding, the share meets `wanted` exactly if the true one does.

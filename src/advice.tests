@@ -124,7 +124,7 @@ fn expect_true_figures(drawing: Drawing, goal: Goal, step: Step, aim: Percent) {
     (_, some(advice)) = text.cut_text(" has to ") else panic("it says so")
     then = plain.with_rate(step.from, step.to, fraction_after(" to ", advice)).tour(goal.start)
     expect then.share(goal.outcome).compare(aim.share) == 0
-    expect text.ends_with("Then {drawing.sentence(goal, then)}\n")
+    expect text.ends_with("Then {drawing.sentence(goal, then)}")
   }
 
   never_taken = plain.share_at(goal, step, fraction.zero())
@@ -187,8 +187,8 @@ fn expect_shares_agree(drawing: Drawing, goal: Goal, step: Step, aim: Percent, p
     expect percent_after("Then ", text).compare(aim.share) >= 0
     expect_same_side(percent_after("Then ", text), then.share(goal.outcome), aim, places)
     expect text.ends_with(match then.cost_per(goal.outcome) {
-      some(:finite(price)) => ", at a cost of {Style.rounded(places).number(price)} each.\n"
-      else => ", at an endless cost.\n"
+      some(:finite(price)) => ", at a cost of {Style.rounded(places).number(price)} each."
+      else => ", at an endless cost."
     })
   }
 

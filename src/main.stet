@@ -5,9 +5,10 @@ import system
 import ./advice
 import ./forecast
 import ./funnel { Funnel, Step }
+import ./layout { Layout, Output }
 import ./notation
 import ./percent { Percent }
-import ./report { Layout }
+import ./report
 import ./scores { Goal }
 import ./style { Style }
 
@@ -137,9 +138,14 @@ fn require_lines(funnel: Funnel, needs_value: Bool) {
   fail Failure.bad_funnel("{lacks.join(", and ")}. Add {lines.join(", and ")}")
 }
 
-// A CSV file has only the table, so its warnings go to standard error.
-fn warn_aside(warnings: Str) {
-  if not warnings.is_empty() { io.print_error(warnings.trim_end()) }
+fn print(output: Output) {
+  if not output.aside.is_empty() { io.print_error(output.aside.join("\n")) }
+  match output.ending {
+    :printed(text) => io.with_stdout(add => add(text)) catch e {
+      fail Failure.write_failed("the output is incomplete: {e.text()}")
+    }
+    :refused(reason) => fail Failure.bad_funnel(reason)
+  }
 }
 
 fn run(options: Options) {
@@ -157,33 +163,22 @@ fn run(options: Options) {
   warnings = report.warnings(funnel, if options.command.has_start() { start } else { none })
 
   answer = match options.command {
-    :solve(_) => report.solution(funnel, goal, style, layout)
+    :solve(_) => report.solution(funnel, goal, style)
     :steps(_, steps) if steps.profit => {
       require_lines(funnel, needs_value: true)
-      report.profit_steps(funnel, steps.by else percent.one_point(), style, layout) catch e {
-        warn_aside(warnings)
-        fail Failure.bad_funnel(e.reason)
-      }
+      report.profit_steps(funnel, steps.by else percent.one_point(), style)
     }
-    :steps(_, steps) => report.steps(funnel, goal, steps.by else percent.one_point(), style, layout)
-    :target(_, target) => {
-      advice.verdict(funnel, goal, find_step(funnel, target.step), target.share, style)
-    }
+    :steps(_, steps) =>
+      report.steps(funnel, goal, steps.by else percent.one_point(), style, layout.gain_unit)
+    :target(_, target) =>
+      :no_table(advice.verdict(funnel, goal, find_step(funnel, target.step), target.share, style))
     :forecast(_) => {
       require_lines(funnel, needs_value: false)
-      report.pipeline(funnel, style, layout)
+      report.pipeline(funnel, style)
     }
   }
 
-  if options.csv { warn_aside(warnings) }
-  if options.csv and options.command is :steps(_, steps) and not steps.profit {
-    io.print_error(report.baseline(funnel, goal, scores.score(funnel, goal), style))
-  }
-
-  output = if options.csv { answer } else { warnings + answer }
-  io.with_stdout(print => print(output)) catch e {
-    fail Failure.write_failed("the output is incomplete: {e.text()}")
-  }
+  print(layout.arrange(warnings, answer))
 }
 
 // Prints the message on standard error, with any control characters escaped, and returns the code.

@@ -1,47 +1,40 @@
-// Lays out the answers as text.
-import unicode
+// Puts the answers in tables and sentences, which ./layout then arranges.
 import ./fixes
 import ./forecast { Forecast, Money }
 import ./funnel { Funnel }
+import ./layout { Answer, Report, Table }
 import ./outlook { Outlook }
 import ./payoffs
 import ./percent { Percent }
 import ./scores { Goal, Score }
-import ./sheet
 import ./strays
 import ./stuck
 import ./style { Style }
 
-// With :csv, a report is just its first table, with no sentences.
-pub type Layout = text | csv
-
-// There's no table to give as CSV, and `reason` is the sentence that says why.
-pub data NoTable { reason: Text }
-
-// Every report begins with these, since they affect all of its figures.
-pub fn warnings(funnel: Funnel, start: Size?) -> Text {
+// Returns a line for each thing about the funnel that the user should check.
+pub fn warnings(funnel: Funnel, start: Size?) -> List<Text> {
   snags = stuck.find_snags(funnel)
-  var text = ""
+  var lines = List<Text>()
   for stage in snags.dead_ends {
-    text.add("Warning: {funnel.name(stage)} has no recorded exits, so its leads count as stuck.\n")
+    lines.push("Warning: {funnel.name(stage)} has no recorded exits, so its leads count as stuck.")
   }
 
   for trap in snags.traps {
     names = trap.map(stage => "{funnel.name(stage)}").join(", ")
-    text.add("Warning: leads circle forever in {names}, so they count as stuck.\n")
+    lines.push("Warning: leads circle forever in {names}, so they count as stuck.")
   }
 
-  stray_names = strays.find(funnel, start).map(stage => "{funnel.name(stage)}")
-  if not stray_names.is_empty() {
-    text.add("Warning: no move leads to {stray_names.join(", ")}, ")
-    text.add("so check the spelling unless leads start there.\n")
+  stray_stages = strays.find(funnel, start)
+  if not stray_stages.is_empty() {
+    names = stray_stages.map(stage => "{funnel.name(stage)}").join(", ")
+    lines.push("Warning: no move leads to {names}, so check the spelling unless leads start there.")
   }
 
-  if text.is_empty() { text } else { text + "\n" }
+  lines
 }
 
 // Shows what becomes of a lead from each stage, and then the visits of one from the goal's start.
-pub fn solution(funnel: Funnel, goal: Goal, style: Style, layout: Layout = :text) -> Text {
+pub fn solution(funnel: Funnel, goal: Goal, style: Style) -> Answer {
   stages = List.filled_by(funnel.places.size - funnel.outcome_count, at => {
     Size(funnel.outcome_count + at)
   })
@@ -61,14 +54,14 @@ pub fn solution(funnel: Funnel, goal: Goal, style: Style, layout: Layout = :text
     rows.push(row)
   }
 
-  if layout is :csv { return sheet.write(rows) }
-  "Where a lead ends up, and its average visits and cost on the way:\n\n{table(rows)}\n"
-    + "The average lead that starts at {funnel.name(goal.start)}:\n\n"
-    + visits_table(funnel, outlooks[goal.start - funnel.outcome_count], style)
+  :report(Report {
+    main: Table("Where a lead ends up, and its average visits and cost on the way:", rows),
+    details: visits_table(funnel, goal.start, outlooks[goal.start - funnel.outcome_count], style),
+  })
 }
 
 // An outcome is listed only if it has a cost, so that the costs here make up the lead's total.
-fn visits_table(funnel: Funnel, found: Outlook, style: Style) -> Text {
+fn visits_table(funnel: Funnel, start: Size, found: Outlook, style: Style) -> Table {
   var rows: List<List<Text>> = [["At", "Visits", "Cost per visit", "Cost"]]
   for at, place in funnel.places {
     if funnel.is_outcome(at) and place.cost.is_zero() { continue }
@@ -80,11 +73,11 @@ fn visits_table(funnel: Funnel, found: Outlook, style: Style) -> Text {
     ])
   }
 
-  table(rows)
+  Table("The average lead that starts at {funnel.name(start)}:", rows)
 }
 
 // Shows what becomes of the leads in each stage that has some, and then of them all.
-pub fn pipeline(funnel: Funnel, style: Style, layout: Layout = :text) -> Text {
+pub fn pipeline(funnel: Funnel, style: Style) -> Answer {
   var header: List<Text> = ["From", "Leads"]
   header.extend(funnel.places[..funnel.outcome_count].map(outcome => outcome.name))
   header.push("(stuck)")
@@ -101,8 +94,7 @@ pub fn pipeline(funnel: Funnel, style: Style, layout: Layout = :text) -> Text {
   }
 
   rows.push(forecast_row(funnel, "Total", forecast.total(funnel), style))
-  if layout is :csv { return sheet.write(rows) }
-  "What becomes of the leads that you have now:\n\n{table(rows)}"
+  :report(Report { main: Table("What becomes of the leads that you have now:", rows) })
 }
 
 fn forecast_row(funnel: Funnel, name: Str, expected: Forecast, style: Style) -> List<Text> {
@@ -122,16 +114,9 @@ fn money_cells(money: Money, style: Style) -> List<Text> {
 }
 
 // Shows what each step would be worth if its rate alone moved by `points` the way that helps.
-pub fn steps(
-  funnel: Funnel,
-  goal: Goal,
-  points: Percent,
-  style: Style,
-  layout: Layout = :text,
-) -> Text {
+pub fn steps(funnel: Funnel, goal: Goal, points: Percent, style: Style, gain_unit: Str) -> Answer {
   today = scores.score(funnel, goal)
   wanted = funnel.name(goal.outcome)
-  gain_unit = if layout is :csv { "%" } else { " pt" }  // A spreadsheet reads "1 pt" as text.
   var rows: List<List<Text>> = [
     [
       "Step",
@@ -158,23 +143,16 @@ pub fn steps(
     ])
   }
 
-  if layout is :csv { return sheet.write(rows) }
-  "{baseline(funnel, goal, today, style)}\n"
-    + "With one rate moved by {points} the way that helps, best first:\n\n{table(rows)}"
-}
-
-// The sentence that says what `steps` ranks. Its table doesn't name the start.
-pub fn baseline(funnel: Funnel, goal: Goal, today: Score, style: Style) -> Text {
-  "Today, {describe(funnel, goal, today, style, :half_up)}."
+  :report(Report {
+    subject: "Today, {describe(funnel, goal, today, style, :half_up)}.",
+    main: Table("With one rate moved by {points} the way that helps, best first:", rows),
+  })
 }
 
 // Shows the profit of all the leads if each rate alone moved by `points` the way that pays.
-pub fn profit_steps(funnel: Funnel, points: Percent, style: Style, layout: Layout = :text) -> Text {
-  ranking = payoffs.ranked(funnel, points.share) else {
-    reason = "Today, your leads have an endless cost, so no step can be ranked."
-    if layout is :csv { fail NoTable { reason } }
-    return "{reason}\n"
-  }
+pub fn profit_steps(funnel: Funnel, points: Percent, style: Style) -> Answer {
+  ranking = payoffs.ranked(funnel, points.share)
+    else return :no_table("Today, your leads have an endless cost, so no step can be ranked.")
 
   var rows: List<List<Text>> = [["Step", "Rate", "New rate", "Revenue", "Cost", "Profit", "Gain"]]
   for payoff in ranking.payoffs {
@@ -189,9 +167,9 @@ pub fn profit_steps(funnel: Funnel, points: Percent, style: Style, layout: Layou
     rows.push(row)
   }
 
-  if layout is :csv { return sheet.write(rows) }
-  "Today, your leads bring a profit of {style.number(ranking.today)}.\n"
-    + "With one rate moved by {points} the way that pays, best first:\n\n{table(rows)}"
+  caption = "Today, your leads bring a profit of {style.number(ranking.today)}.\n"
+    + "With one rate moved by {points} the way that pays, best first:"
+  :report(Report { main: Table(caption, rows) })
 }
 
 // Puts a score in words, for the middle of a sentence.
@@ -204,11 +182,4 @@ pub fn describe(funnel: Funnel, goal: Goal, score: Score, style: Style, rounding
 
   "{style.percent(score.share, rounding)} of leads from {funnel.name(goal.start)} "
     + "end in {funnel.name(goal.outcome)}{cost}"
-}
-
-// The first column has names, and the rest have figures.
-fn table(rows: [List<Text>]) -> Text {
-  alignments =
-    List<unicode.Align>.filled_by(rows[0].size, at => if at == 0 { :left } else { :right })
-  unicode.format_table(rows, alignments)
 }

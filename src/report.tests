@@ -1,15 +1,15 @@
 // These tests read what's printed for generated funnels, and compare it with the exact model.
-import csv
 import ./fraction { Fraction }
 import ./funnel { Step }
 import ./helpers { Places, Points, percent_of }
+import ./layout { Layout, stdout_of }
 import ./model { Drawing, Pick, Tally, written }
 import ./notation
 
 // Returns the rows below the header that begins with this word, with one space between cells.
-fn rows_below(header: Str, text: Str) -> List<Text> {
+fn rows_below(header: Str, answer: Answer) -> List<Text> {
   var rows = List<Text>(), is_inside = false
-  for line in text.lines() {
+  for line in stdout_of(answer).lines() {
     if line.is_empty() { is_inside = false }
     if is_inside { rows.push(line.words().list().join(" ")) }
     if line.starts_with("{header} ") { is_inside = true }
@@ -51,7 +51,7 @@ test "the average lead has the model's visits and costs" (drawing: Drawing, star
 test "a stage is flagged exactly if it has no exits or its leads return forever" (
   drawing: Drawing,
 ) {
-  lines = warnings(drawing.funnel(), drawing.stage(0)).lines().map(line => "{line}")
+  lines = warnings(drawing.funnel(), drawing.stage(0))
   plain = drawing.model()
   for place in 0..drawing.size() {
     name = drawing.name(place)
@@ -93,12 +93,12 @@ test "the last warning names the stages that no other stage has a move to" (
   for (from, to, _) in moves { unreached.retain(stage => stage != to or stage == from) }
 
   printed = warnings(read, read.find("S{chosen}") else panic("it's in a move"))
-  expect printed.count("no move leads") == if unreached.is_empty() { 0 } else { 1 }
+  expect printed.count(line => line.contains("no move leads"))
+    == if unreached.is_empty() { 0 } else { 1 }
   names = unreached.map(stage => "S{stage}").join(", ")
   expect unreached.is_empty()
-    or printed.ends_with(
-      "Warning: no move leads to {names}, so check the spelling unless leads start there.\n\n"
-    )
+    or printed.last()
+      == "Warning: no move leads to {names}, so check the spelling unless leads start there."
 }
 
 test "steps has the model's figures, best first, with ties in the file's order" (
@@ -141,7 +141,8 @@ test "steps has the model's figures, best first, with ties in the file's order" 
     shares.push(share)
   }
 
-  expect rows_below("Step", steps(drawing.funnel(), goal, percent_of("{points}%"), :exact)) == rows
+  answer = steps(drawing.funnel(), goal, percent_of("{points}%"), :exact, Layout.text.gain_unit)
+  expect rows_below("Step", answer) == rows
 }
 
 // Returns the name and the figures that the model gives each row of a forecast.
@@ -215,7 +216,8 @@ test "steps by profit has the model's figures, best first, and none is below tod
   drawing: Drawing,
   points: Points,
 ) {
-  text = profit_steps(drawing.funnel(), percent_of("{points}%"), :exact)
+  answer = profit_steps(drawing.funnel(), percent_of("{points}%"), :exact)
+  text = stdout_of(answer)
   plain = drawing.model()
   today = drawing.tally(plain, drawing.stages()).profit() else {
     expect text == "Today, your leads have an endless cost, so no step can be ranked.\n"
@@ -243,72 +245,5 @@ test "steps by profit has the model's figures, best first, and none is below tod
   }
 
   expect text.starts_with("Today, your leads bring a profit of {today.exact_text()}.\n")
-  expect rows_below("Step", text) == rows
-}
-
-const name_parts: List<Text> = [",", "\"", " pt", "=", "a  b", "\u{feff}", "漢"]
-
-// Each name has the drawn parts on both sides of its own word.
-fn Drawing.with_odd_names(self, parts: [(Pick, Pick); 7]) -> Funnel {
-  var text = @text()
-  for place in 0..@size() {
-    (before, after) = parts[place]
-    text = text.replace(@name(place), "{name_parts[before]}{@name(place)}{name_parts[after]}")
-  }
-
-  notation.parse(text)
-}
-
-// Fails unless the text is one table, with no blank line and as many cells in each row.
-fn read_sheet(text: Str) -> List<List<Text>> {
-  rows = csv.rows(text, ',')
-  expect text.ends_with("\n") and text.count("\n") == rows.size
-  expect rows.all(row => row.size == rows[0].size)
-  rows
-}
-
-// The first table follows a report's opening sentences, and ends at a blank line or with the text.
-fn first_table(text: Str) -> Text {
-  "{text.split_text("\n\n").get(1)?.trim_end() else panic("it has a table")}\n"
-}
-
-test "CSV has the cells of the ordinary table, whatever the names are" (
-  drawing: Drawing,
-  parts: [(Pick, Pick); 7],
-  start: Pick,
-  wanted: Pick,
-  points: Points,
-  places: Places,
-) {
-  named = drawing.with_odd_names(parts)
-  goal = Goal { start: drawing.stage(start), outcome: drawing.outcome(wanted) }
-  moved = percent_of("{points}%")
-  shown = Style.rounded(places)
-  expect table(read_sheet(solution(named, goal, shown, :csv)))
-    == first_table(solution(named, goal, shown))
-  expect table(read_sheet(pipeline(named, shown, :csv))) == first_table(pipeline(named, shown))
-
-  var ranked = read_sheet(steps(named, goal, moved, shown, :csv))
-  for edit row in ranked[1..] {
-    row[4] = "{row[4].strip_suffix("%") else panic("a gain ends in %")} pt"
-  }
-
-  expect table(ranked) == first_table(steps(named, goal, moved, shown))
-
-  by_profit = profit_steps(named, moved, shown)
-  if drawing.tally(drawing.model(), drawing.stages()).profit() is none {
-    expect profit_steps(named, moved, shown, :csv) fails NoTable { .. }
-  } else {
-    expect table(read_sheet(profit_steps(named, moved, shown, :csv))) == first_table(by_profit)
-  }
-}
-
-// The ordinary table replaces or drops some characters, and CSV doesn't, so no name may have one.
-test "a name with any character is refused, or is the same one cell in both layouts" {
-  for code in 0..=0x10ffff {
-    char = Char.of(u32(code)) else continue
-    named = notation.parse_step("A -> x{char}y") catch _ { continue }
-    rows: List<List<Text>> = [[named.to]]
-    expect table(rows) == "x{char}y\n" and read_sheet(sheet.write(rows)) == rows
-  }
+  expect rows_below("Step", answer) == rows
 }

@@ -7,6 +7,9 @@ import ./shares { Shares }
 
 pub type Style = exact | rounded(places: Size)
 
+// What follows a change that's in percentage points.
+pub const points_unit = " pt"
+
 // The sign is the true one, so a small loss is -0.00.
 pub fn Style.number(self, value: Fraction, rounding: Round = :half_up) -> Text {
   :rounded(places) = self else return value.exact_text()
@@ -51,7 +54,7 @@ pub spec fn Style.can_print(self, share: Fraction) -> Bool {
 }
 
 // The sign is the true one, so a small loss is -0.00 and only no change at all has none.
-pub fn Style.change(self, difference: Fraction, unit: Str = " pt") -> Text {
+pub fn Style.change(self, difference: Fraction, unit: Str = points_unit) -> Text {
   direction = difference.compare(fraction.zero())
   sign = if direction > 0 { "+" } else if direction < 0 { "-" } else { "" }
   size = Fraction(difference.numerator.abs(), difference.denominator)
