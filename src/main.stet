@@ -5,7 +5,7 @@ import system
 import ./advice
 import ./forecast
 import ./funnel { Funnel, Step }
-import ./layout { Layout, Output }
+import ./layout { Answer, Layout, Output }
 import ./notation
 import ./percent { Percent }
 import ./report
@@ -32,6 +32,14 @@ Options is cli.Cli {
   from as "--from STAGE", outcome as "--outcome NAME", command as "COMMAND"
 }
 
+fn Options.style(self) -> Style {
+  if @exact { :exact } else { :rounded(@places) }
+}
+
+fn Options.layout(self) -> Layout {
+  if @csv { :csv } else { :text }
+}
+
 type Command =
   | solve(file: cli.FileOrDash)  // show each stage's eventual outcomes, visits and cost
   | steps(file: cli.FileOrDash, StepsOptions)  // rank the value of raising or cutting each rate
@@ -39,12 +47,20 @@ type Command =
   // show what your leads will bring in (takes no --from or --outcome)
   | forecast(file: cli.FileOrDash)
 
-// The commands that have no start count all of the leads, wherever they are now.
-fn Command.has_start(self) -> Bool {
+fn Command.file(self) -> cli.FileOrDash {
+  (:solve(file) | :steps(file, _) | :target(file, _) | :forecast(file)) = self
+  file
+}
+
+// A command follows the leads from one start, or else counts all of them, wherever they are now.
+// `asked_by` is the word on the command line that asks for that.
+type Scope = one_start | all_leads(asked_by: Text)
+
+fn Command.scope(self) -> Scope {
   match self {
-    :solve(_) | :target(_, _) => true
-    :steps(_, steps) => not steps.profit
-    :forecast(_) => false
+    :steps(_, steps) if steps.profit => :all_leads("--profit")
+    :forecast(_) => :all_leads("forecast")
+    :solve(_) | :steps(_, _) | :target(_, _) => :one_start
   }
 }
 
@@ -54,6 +70,8 @@ data StepsOptions {
 }
 
 StepsOptions is cli.Cli { by as "--by PERCENT" }
+
+fn StepsOptions.points(self) -> Percent { @by else percent.one_point() }
 
 data TargetOptions {
   step: Text,      // the step to change, in quotes, as in "Demo -> Won"
@@ -101,6 +119,19 @@ fn find_step(funnel: Funnel, text: Str) -> Step {
   Step { from: find_stage(funnel, named.from), to: find_place(funnel, named.to) }
 }
 
+// By default, it's the first stage and the first outcome.
+fn find_goal(funnel: Funnel, options: Options) -> Goal {
+  start = if options.from is some(name) { find_stage(funnel, name) } else { funnel.outcome_count }
+  outcome = if options.outcome is some(name) { find_outcome(funnel, name) } else { 0 }
+  Goal { start, outcome }
+}
+
+// Refuses options that don't go together, whatever the funnel is.
+fn refuse_conflicts(options: Options) {
+  if options.csv { refuse_csv(options) }
+  if options.command.scope() is :all_leads(asked_by) { refuse_goal(options, asked_by) }
+}
+
 // `request` is about all of the leads and outcomes, so it can't be given one of either.
 fn refuse_goal(options: Options, request: Str) {
   var given = List<Text>()
@@ -138,6 +169,27 @@ fn require_lines(funnel: Funnel, needs_value: Bool) {
   fail Failure.bad_funnel("{lacks.join(", and ")}. Add {lines.join(", and ")}")
 }
 
+fn answer(funnel: Funnel, goal: Goal, options: Options) -> Answer {
+  style = options.style()
+  match options.command {
+    :solve(_) => report.solution(funnel, goal, style)
+    :steps(_, steps) if steps.profit => {
+      require_lines(funnel, needs_value: true)
+      report.profit_steps(funnel, steps.points(), style)
+    }
+    :steps(_, steps) =>
+      report.steps(funnel, goal, steps.points(), style, options.layout().gain_unit)
+    :target(_, target) => {
+      step = find_step(funnel, target.step)
+      :no_table(advice.verdict(funnel, goal, step, target.share, style))
+    }
+    :forecast(_) => {
+      require_lines(funnel, needs_value: false)
+      report.pipeline(funnel, style)
+    }
+  }
+}
+
 fn print(output: Output) {
   if not output.aside.is_empty() { io.print_error(output.aside.join("\n")) }
   match output.ending {
@@ -149,36 +201,11 @@ fn print(output: Output) {
 }
 
 fn run(options: Options) {
-  if options.csv { refuse_csv(options) }
-  if options.command is :forecast(_) { refuse_goal(options, "forecast") }
-  if options.command is :steps(_, steps) and steps.profit { refuse_goal(options, "--profit") }
-
-  (:solve(file) | :steps(file, _) | :target(file, _) | :forecast(file)) = options.command
-  funnel = read_funnel(file)
-  start = if options.from is some(name) { find_stage(funnel, name) } else { funnel.outcome_count }
-  outcome = if options.outcome is some(name) { find_outcome(funnel, name) } else { 0 }
-  goal = Goal { start, outcome }
-  style: Style = if options.exact { :exact } else { :rounded(options.places) }
-  layout: Layout = if options.csv { :csv } else { :text }
-  warnings = report.warnings(funnel, if options.command.has_start() { start } else { none })
-
-  answer = match options.command {
-    :solve(_) => report.solution(funnel, goal, style)
-    :steps(_, steps) if steps.profit => {
-      require_lines(funnel, needs_value: true)
-      report.profit_steps(funnel, steps.by else percent.one_point(), style)
-    }
-    :steps(_, steps) =>
-      report.steps(funnel, goal, steps.by else percent.one_point(), style, layout.gain_unit)
-    :target(_, target) =>
-      :no_table(advice.verdict(funnel, goal, find_step(funnel, target.step), target.share, style))
-    :forecast(_) => {
-      require_lines(funnel, needs_value: false)
-      report.pipeline(funnel, style)
-    }
-  }
-
-  print(layout.arrange(warnings, answer))
+  refuse_conflicts(options)
+  funnel = read_funnel(options.command.file())
+  goal = find_goal(funnel, options)
+  start: Size? = if options.command.scope() is :one_start { goal.start } else { none }
+  print(options.layout().arrange(report.warnings(funnel, start), answer(funnel, goal, options)))
 }
 
 // Prints the message on standard error, with any control characters escaped, and returns the code.
