@@ -46,12 +46,10 @@ pub fn Mistake.message(self) -> Text {
 // A step as it's written, before its names are looked up.
 pub data NamedStep { from: Text, to: Text }
 
-type Entry =
-  | move(NamedStep, Integer)
-  | cost(Text, Fraction)
-  | outcome(Text)
-  | value(Text, Fraction)
-  | leads(Text, Integer)
+type Entry = move(NamedStep, Integer) | outcome(Text) | figure(Text, Figure)
+
+// What a line of the form `KEYWORD NAME: NUMBER` says of its name.
+type Figure = cost(Fraction) | value(Fraction) | leads(Integer)
 
 pub fn parse(text: Str) -> Funnel {
   // A funnel is accepted only if each line is blank, is a comment, or can be read.
@@ -114,92 +112,118 @@ fn parse_entry(line: Str) -> Entry {
     return :move(parse_step(step), count)
   }
 
-  (keyword, some(rest)) = line.cut(' ') else fail Problem.unknown_line
-  match keyword.lower_ascii() {
-    "outcome" => :outcome(parse_name(rest))
-    "cost" => {
-      (name, some(amount)) = rest.cut_last(':') else fail Problem.unknown_line
-      cost = fraction.parse_decimal(unicode.trim(amount)) else fail Problem.bad_cost
-      :cost(parse_name(name), cost)
-    }
-    "value" => {
-      (name, some(amount)) = rest.cut_last(':') else fail Problem.unknown_line
-      value = fraction.parse_decimal(unicode.trim(amount)) else fail Problem.bad_value
-      :value(parse_name(name), value)
-    }
-    "leads" => {
-      (name, some(digits)) = rest.cut_last(':') else fail Problem.unknown_line
-      count = parse_count(digits)
-      :leads(parse_name(name), count)
-    }
+  (first_word, some(rest)) = line.cut(' ') else fail Problem.unknown_line
+  keyword = first_word.lower_ascii()
+  if keyword == "outcome" { return :outcome(parse_name(rest)) }
+
+  (name, some(number)) = rest.cut_last(':') else fail Problem.unknown_line
+  figure = parse_figure(keyword, unicode.trim(number))
+  :figure(parse_name(name), figure)
+}
+
+fn parse_figure(keyword: Str, number: Str) -> Figure {
+  match keyword {
+    "cost" => :cost(fraction.parse_decimal(number) else fail Problem.bad_cost)
+    "value" => :value(fraction.parse_decimal(number) else fail Problem.bad_value)
+    "leads" => :leads(parse_count(number))
     else => fail Problem.unknown_line
   }
 }
 
+// A place as the lines so far describe it. Each figure is none until its line is read.
+type Draft {
+  name: Text,
+  is_outcome: Bool,
+  is_in_a_move: Bool = false,
+  cost: Fraction? = none,
+  value: Fraction? = none,
+  leads: Integer? = none,
+}
+
+fn Draft.set(edit self, figure: Figure) {
+  match figure {
+    :cost(cost) => set_once(edit @cost, cost, :second_cost)
+    :value(_) if not @is_outcome => fail Problem.value_of_stage
+    :value(value) => set_once(edit @value, value, :second_value)
+    :leads(_) if @is_outcome => fail Problem.leads_in_outcome
+    :leads(count) => set_once(edit @leads, count, :second_leads)
+  }
+}
+
+fn set_once<T>(edit field: T?, take value: T, if_repeated: Problem) {
+  if field is not none { fail if_repeated }
+  field = value
+}
+
+fn Draft.place(self) -> Place {
+  Place { name: @name, cost: @cost else fraction.zero(), value: @value, leads: @leads }
+}
+
 // The places that have been named so far. Each keeps its first spelling.
-type Roster { places: List<Place> = [], positions: Map<Text, Size> = Map() }
+type Roster { drafts: List<Draft> = [], positions: Map<Text, Size> = Map() }
 
 fn Roster.find(self, name: Str) -> Size? { @positions.get(spelling.key(name)) }
 
-fn Roster.find_or_add(edit self, name: Str) -> Size {
-  if @find(name) is some(position) { return position }
-  position = @places.size
+fn Roster.add(edit self, name: Str, is_outcome: Bool) -> Size {
+  position = @drafts.size
   @positions[spelling.key(name)] = position
-  @places.push(Place { name, cost: fraction.zero() })
+  @drafts.push(Draft { name, is_outcome })
+  position
+}
+
+// Returns the position of a name that's in a move. If the name is new, it's a stage.
+fn Roster.note_in_move(edit self, name: Str) -> Size {
+  position = @find(name) else @add(name, is_outcome: false)
+  @drafts[position].is_in_a_move = true
   position
 }
 
 // The lines may come in any order, so this takes the outcomes, then the moves, then the rest.
 fn assemble(entries: [(Int, Entry)]) -> Funnel {
+  var roster = list_outcomes(entries)
+  outcome_count = roster.drafts.size
+  moves = add_up_moves(edit roster, entries)
+  if moves.is_empty() { fail Mistake { line: none, problem: :no_moves } }
+  if outcome_count == 0 { fail Mistake { line: none, problem: :no_outcomes } }
+
+  set_figures(edit roster, entries)
+  Funnel { places: roster.drafts.map(draft => draft.place()), outcome_count, moves }
+}
+
+fn list_outcomes(entries: [(Int, Entry)]) -> Roster {
   var roster = Roster {}
   for (line, entry) in entries {
     :outcome(name) = entry else continue
     if roster.find(name) is not none { fail Mistake { line, problem: :second_outcome } }
-    _ = roster.find_or_add(name)
+    _ = roster.add(name, is_outcome: true)
   }
 
-  outcome_count = roster.places.size
-  var counts = Map<Step, Integer>(), in_a_move = Set<Size>()
+  roster
+}
+
+// Returns one move for each step, and adds the stages to the roster.
+fn add_up_moves(edit roster: Roster, entries: [(Int, Entry)]) -> List<Move> {
+  var counts = Map<Step, Integer>()
   for (line, entry) in entries {
     :move(named, count) = entry else continue
-    step = Step { from: roster.find_or_add(named.from), to: roster.find_or_add(named.to) }
-    if step.from < outcome_count { fail Mistake { line, problem: :leaves_outcome } }
+    step = Step { from: roster.note_in_move(named.from), to: roster.note_in_move(named.to) }
+    if roster.drafts[step.from].is_outcome { fail Mistake { line, problem: :leaves_outcome } }
     edit total = counts.get_or_insert(step, Integer.from_int(0))
     total = total.add(count)
-    in_a_move.extend([step.from, step.to])
   }
 
-  if counts.is_empty() { fail Mistake { line: none, problem: :no_moves } }
-  if outcome_count == 0 { fail Mistake { line: none, problem: :no_outcomes } }
+  counts.map((step, count) => Move { step, count })
+}
 
-  var has_cost = Set<Size>()
+// It also refuses any line, even an outcome's, whose name is in no move.
+fn set_figures(edit roster: Roster, entries: [(Int, Entry)]) {
   for (line, entry) in entries {
-    (:outcome(name) | :cost(name, _) | :value(name, _) | :leads(name, _)) = entry else continue
-    place = roster.find(name) else fail Mistake { line, problem: :not_in_a_move }
-    if not in_a_move.has(place) { fail Mistake { line, problem: :not_in_a_move } }
-    edit named = roster.places[place]
-    match entry {
-      :cost(_, cost) => {
-        if not has_cost.add(place) { fail Mistake { line, problem: :second_cost } }
-        named.cost = cost
-      }
-      :value(_, value) => {
-        if place >= outcome_count { fail Mistake { line, problem: :value_of_stage } }
-        if named.value is not none { fail Mistake { line, problem: :second_value } }
-        named.value = value
-      }
-      :leads(_, count) => {
-        if place < outcome_count { fail Mistake { line, problem: :leads_in_outcome } }
-        if named.leads is not none { fail Mistake { line, problem: :second_leads } }
-        named.leads = count
-      }
-      :outcome(_) | :move(_, _) => {}
+    (:outcome(name) | :figure(name, _)) = entry else continue
+    position = roster.find(name) else fail Mistake { line, problem: :not_in_a_move }
+    edit draft = roster.drafts[position]
+    if not draft.is_in_a_move { fail Mistake { line, problem: :not_in_a_move } }
+    if entry is :figure(_, figure) {
+      draft.set(figure) catch problem { fail Mistake { line, problem } }
     }
-  }
-
-  Funnel {
-    places: roster.places,
-    outcome_count,
-    moves: counts.map((step, count) => Move { step, count }),
   }
 }

@@ -34,7 +34,9 @@ test "a line with an arrow is a move, even after value or leads" {
     == ["leads in>value check=3", "value check>Won=1"]
 }
 
-test "a second value or leads line is refused, even after one of 0" {
+test "a second cost, value or leads line is refused, even after one of 0" {
+  expect mistake_in("{sample}cost Won: 0\ncost won: 0")
+    == Mistake { line: 8, problem: :second_cost }
   expect mistake_in("{sample}value Won: 0\nvalue won: 0")
     == Mistake { line: 8, problem: :second_value }
   expect mistake_in("{sample}leads Demo: 0\nleads demo: 0")
@@ -100,6 +102,7 @@ test "a bad line is refused, by its number" {
     ("Lead -> Demo: 1.5", :bad_count),
     ("Lead -> Demo: 1,200", :bad_count),
     ("cost Lead: -1", :bad_cost),
+    ("cost : -1", :bad_cost),
     ("cost demo: 3", :second_cost),
     ("outcome won", :second_outcome),
     ("cost Dmeo: 3", :not_in_a_move),
