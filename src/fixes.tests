@@ -1,9 +1,9 @@
 import ./fraction { ratio }
-import ./notation
+import ./helpers { funnel_of }
 
 // Gives each step with its new rate, and the share of Won at that rate, at 0 and at 1.
 fn ranking(lines: Str, points: Fraction) -> List<Text> {
-  read = notation.parse("outcome Won\n{lines.replace(";", "\n")}")
+  read = funnel_of(lines)
   ranked(read, Goal { start: 1, outcome: 0 }, points).map(fix => {
     figures = [fix.new_rate, fix.moved.share, fix.share_if_never, fix.share_if_always]
     "{read.name(fix.step.from)}>{read.name(fix.step.to)} "

@@ -1,6 +1,5 @@
+import ./helpers { integers }
 import ./notation
-
-fn integers(numbers: [Int]) -> List<Integer> { numbers.map(number => Integer.from_int(number)) }
 
 // The places are Won, Lost, Lead and Demo.
 fn looping() -> Funnel {

@@ -1,9 +1,9 @@
+import ./helpers { funnel_of }
 import ./model { Drawing, written }
-import ./notation
 
 // Gives the leads, the revenue, the cost and the profit of them all.
 fn summary(lines: Str) -> Text {
-  all = total(notation.parse("outcome Won\nA -> Won: 0\n{lines.replace(";", "\n")}"))
+  all = total(funnel_of("A -> Won: 0; {lines}"))
   profit = if all.money.profit() is :finite(value) { value.exact_text() } else { "endless loss" }
   "{all.leads} {all.money.revenue.exact_text()} {written(all.money.cost)} {profit}"
 }

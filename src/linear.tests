@@ -1,4 +1,4 @@
-fn integers(numbers: [Int]) -> List<Integer> { numbers.map(number => Integer.from_int(number)) }
+import ./helpers { integers }
 
 test "solves for two right-hand sides at once" {
   solved = solve([integers([3, -1]), integers([-2, 4])], [integers([1, 0]), integers([0, 1])])

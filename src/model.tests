@@ -1,6 +1,10 @@
 // Generated funnels with any number of outcomes up to three and counts of any size, and an exact
 // model of them. It adds up the chances of all paths, so it has no equations and looks for no
 // traps.
+//
+// This model is exact, so it can check every printed digit and tie, even with huge counts. But it
+// uses the program's own fractions, and its algorithm takes some thought to trust. ./sketches is a
+// second model that has neither weakness. Keep the two apart, so that one slip can't change both.
 import big { Integer }
 import ./fraction { Fraction }
 import ./funnel { Funnel, Step }

@@ -1,4 +1,4 @@
-import ./notation
+import ./helpers { funnel_of }
 import ./sketches { Sketch, Stage, arrivals_within, is_close }
 
 fn Amount.exact_text(self) -> Text {
@@ -7,7 +7,7 @@ fn Amount.exact_text(self) -> Text {
 
 // Gives the shares of Won and being stuck, the visits, the cost and the cost per Won, from A.
 fn summary(lines: Str) -> Text {
-  read = notation.parse("outcome Won\nA -> Won: 0\n{lines.replace(";", "\n")}")
+  read = funnel_of("A -> Won: 0; {lines}")
   found = Outlook.from_stage(read, 1)
   figures = [
     found.shares.get(0).exact_text(),

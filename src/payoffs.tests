@@ -1,11 +1,11 @@
 import big { Integer }
 import ./fraction { ratio }
-import ./notation
+import ./helpers { funnel_of }
 import ./sketches { Few, Sketch }
 
 // Gives each step with its new rate and its profit, for one lead in A and a win that's worth 10.
 fn ranking(lines: Str, points: Fraction) -> List<Text> {
-  read = notation.parse("outcome Won\nvalue Won: 10\nleads A: 1\n{lines.replace(";", "\n")}")
+  read = funnel_of("value Won: 10; leads A: 1; {lines}")
   found = ranked(read, points) else return ["endless"]
   found.payoffs.map(payoff => {
     "{read.name(payoff.step.from)}>{read.name(payoff.step.to)} "

@@ -1,12 +1,12 @@
 import ./fraction { ratio }
-import ./notation
+import ./helpers { funnel_of }
 import ./outlook { Outlook }
 import ./sketches { Sketch, Spot, Stage, arrivals_within, is_close }
 
 type Tenths = Int where 0 <= it <= 10
 
 test "the other exits give way in proportion" {
-  before = notation.parse("outcome Won\nA -> Won: 2\nA -> A: 6\nA -> B: 2\nB -> A: 1")
+  before = funnel_of("A -> Won: 2; A -> A: 6; A -> B: 2; B -> A: 1")
   expect rate_of(before, Step { from: 1, to: 0 }).exact_text() == "1/5"
 
   after = with_rate(before, Step { from: 1, to: 0 }, ratio(1, 2))
@@ -15,7 +15,7 @@ test "the other exits give way in proportion" {
 }
 
 test "with no other exit, the leads that don't take the step are stuck" {
-  before = notation.parse("outcome Won\nA -> Won: {each(0, 5)}")
+  before = funnel_of("A -> Won: {each(0, 5)}")
   after = with_rate(before, Step { from: 1, to: 0 }, ratio(1, 4))
   expect Outlook.from_stage(after, 1).shares.get(1).exact_text() == "3/4"
 }

@@ -1,4 +1,8 @@
 // Small generated funnels, and a model that pushes leads around one a move at a time.
+//
+// This model does just what a lead does, in floats, so it shares no arithmetic with the program.
+// But it's only close, and only for small counts. ./model is a second one, which is exact. Keep the
+// two apart, so that one slip can't change both.
 import ./fraction { Fraction }
 import ./funnel { Funnel }
 import ./notation

@@ -1,9 +1,7 @@
-import ./notation
+import ./helpers { funnel_of }
 
 // The places are numbered Won = 0, A = 1, and then as they appear.
-fn snags_of(moves: Str) -> Snags {
-  find_snags(notation.parse("outcome Won\nA -> Won: 1\n{moves.replace(";", "\n")}"))
-}
+fn snags_of(moves: Str) -> Snags { find_snags(funnel_of("A -> Won: 1; {moves}")) }
 
 expect snags_of("A -> B: 1; B -> A: 1") == Snags { dead_ends: [], traps: [] }
 expect snags_of("A -> B: 1") == Snags { dead_ends: [2], traps: [] }

@@ -1,11 +1,11 @@
 import ./fraction { ratio }
-import ./notation
+import ./helpers { funnel_of }
 import ./rates
 import ./sketches { Sketch, Spot, Stage, arrivals_within, is_close }
 
 // Asks what the step needs for this share of the leads from A to be won.
 fn verdict(lines: Str, from: Str, to: Str, target: Fraction) -> Text {
-  read = notation.parse("outcome Won\n{lines.replace(";", "\n")}")
+  read = funnel_of(lines)
   step = Step {
     from: read.find(from) else panic("it's in the funnel"),
     to: read.find(to) else panic("it's in the funnel"),
