@@ -1,6 +1,7 @@
 // These tests run the real main on a simulated machine.
 import server/scenarios { CommandResult, run_command, start_command, write_file }
 import ./model { Drawing, Pick }
+import ./strays { Network }
 
 // Multiplying the rates says that 1/4 of the leads are won, but those who return make it 1/3.
 const looping = """
@@ -192,34 +193,19 @@ const commands: List<(Text, Bool)> = [
 ]
 
 test "only a leads line or being this run's start excuses a stage that no move leads to" (
-  moves: [(Pick, Pick); 4],
+  network: Network,
   from: Pick?,
-  with_leads: Pick?,
 ) with scenarios {
   set_time_limit(120s)
-  var text = "", stages = List<Pick>()
-  for (source, to) in moves {
-    text.add("S{source} -> S{to}: 1\n")
-    stages.push_unique(source)
-    stages.push_unique(to)
-  }
-
-  text.add("Stock -> Won: 1\noutcome Won\nvalue Won: 1\nleads Stock: 1\n")
-  var unreached = stages.filter(stage => not moves.any(move => move.1 == stage and move.0 != stage))
-  if with_leads is some(stage) and stages.has(stage) {
-    text.add("leads S{stage}: 0\n")
-    unreached.retain(other => other != stage)
-  }
-
-  start = stages[(from else 0) % stages.size]
+  start = network.stage(from else 0)
   with_tool(() => {
     for (command, has_start) in commands {
-      option = if has_start and from is not none { " --from S{start}" } else { "" }
-      answer = run_command("{command} -{option}", input: text)
-      names = unreached.filter(stage => not has_start or stage != start).map(stage => "S{stage}")
+      option = if has_start and from is not none { " --from {start}" } else { "" }
+      answer = run_command("{command} -{option}", input: network.text())
+      expected = network.warning(if has_start { start } else { none })
       expect answer.exit_code == 0
-      expect answer.stdout.contains("no move leads") == not names.is_empty()
-      expect names.is_empty() or answer.stdout.contains("no move leads to {names.join(", ")}, so")
+      expect answer.stdout.contains("no move leads") == (expected is not none)
+      if expected is some(warning) { expect answer.stdout.contains("{warning}\n\n") }
     }
   })
 }

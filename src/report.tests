@@ -5,6 +5,7 @@ import ./helpers { Places, Points, percent_of }
 import ./layout { Layout, stdout_of }
 import ./model { Drawing, Pick, Tally, written }
 import ./notation
+import ./strays { Network }
 
 // Returns the rows below the header that begins with this word, with one space between cells.
 fn rows_below(header: Str, answer: Answer) -> List<Text> {
@@ -63,42 +64,16 @@ test "a stage is flagged exactly if it has no exits or its leads return forever"
   }
 }
 
-type FileMove = (Pick, Pick, Bool)
-
-// This writes its own file, as a drawing always begins with the same stage and lists them in order.
 test "the last warning names the stages that no other stage has a move to" (
-  moves: [FileMove; 6],
+  network: Network,
   start: Pick,
-  leads: [(Pick, u8)?; 2],
 ) {
-  first = moves[0].0
-  var text = "", stages = List<Pick>()
-  for (from, to, is_made) in moves {
-    text.add("S{from} -> S{to}: {if is_made { 1 } else { 0 }}\n")
-    stages.push_unique(from)
-    stages.push_unique(to)
-  }
-
-  var with_leads = List<Pick>()
-  for line in leads {
-    (stage, count) = line else continue
-    if not stages.has(stage) or with_leads.has(stage) { continue }
-    text.add("leads S{stage}: {count}\n")
-    with_leads.push(stage)
-  }
-
-  read = notation.parse("outcome Won\n{text}S{first} -> Won: 1")
-  chosen = stages[start % stages.size]
-  var unreached = stages.filter(stage => stage != chosen and not with_leads.has(stage))
-  for (from, to, _) in moves { unreached.retain(stage => stage != to or stage == from) }
-
-  printed = warnings(read, read.find("S{chosen}") else panic("it's in a move"))
+  read = notation.parse(network.text())
+  printed = warnings(read, read.find(network.stage(start)) else panic("it's in a move"))
+  expected = network.warning(network.stage(start))
   expect printed.count(line => line.contains("no move leads"))
-    == if unreached.is_empty() { 0 } else { 1 }
-  names = unreached.map(stage => "S{stage}").join(", ")
-  expect unreached.is_empty()
-    or printed.last()
-      == "Warning: no move leads to {names}, so check the spelling unless leads start there."
+    == if expected is none { 0 } else { 1 }
+  expect expected is none or printed.last() == expected
 }
 
 test "steps has the model's figures, best first, with ties in the file's order" (
