@@ -281,7 +281,7 @@ test "steps stops a cut at 0%, and raises a rate that makes no difference" with 
   })
 }
 
-const software: [u8] = embed "../examples/software.funnel"
+const software: Str = embed "../examples/software.funnel"
 
 test "the example gives the answers that README.md shows" with scenarios {
   with_tool(() => {
@@ -298,34 +298,9 @@ test "the example gives the answers that README.md shows" with scenarios {
   })
 }
 
-const pipeline = """
-  outcome Won
-  outcome Lost
-  Lead -> Demo: 400
-  Lead -> Nurture: 300
-  Lead -> Lost: 300
-  Nurture -> Lead: 150
-  Nurture -> Lost: 250
-  Demo -> Proposal: 200
-  Demo -> Nurture: 100
-  Demo -> Lost: 150
-  Proposal -> Won: 80
-  Proposal -> Demo: 50
-  Proposal -> Legal: 10
-  Proposal -> Lost: 60
-  cost Lead: 5
-  cost Nurture: 1.50
-  cost Demo: 80
-  cost Proposal: 200
-  value Won: 1500
-  leads Proposal: 25
-  leads Lead: 1000
-  leads Demo: 40
-  """
-
 test "forecast has a row for each stage with leads, and a total" with scenarios {
   with_tool(() => {
-    expect run_command("forecast -", input: pipeline) == printed("""
+    expect run_command("forecast -", input: software) == printed("""
       Warning: Legal has no recorded exits, so its leads count as stuck.
 
       What becomes of the leads that you have now:
@@ -336,14 +311,17 @@ test "forecast has a row for each stage with leads, and a total" with scenarios 
       Proposal     25   11.31   12.28     1.41   16957.72    6246.09  10711.63
       Total      1065  113.78  937.00    14.22  170663.60  110221.09  60442.51
       """)
-    write_file("software", software)
-    expect run_command("forecast software") == run_command("forecast -", input: pipeline)
+
+    // The rows are in the order of the stages, and not of their `leads` lines.
+    last_line = "leads Proposal: 25\n"
+    write_file("reordered", last_line + software.replace(last_line, ""))
+    expect run_command("forecast reordered") == run_command("forecast -", input: software)
   })
 }
 
 test "forecast warns of a typo in the first move" with scenarios {
   with_tool(() => {
-    typo = pipeline.replace("Lead -> Demo", "Laed -> Demo")
+    typo = software.replace("Lead     -> Demo", "Laed -> Demo")
     expect run_command("forecast -", input: typo) == printed("""
       Warning: Legal has no recorded exits, so its leads count as stuck.
       Warning: no move leads to Laed, so check the spelling unless leads start there.
@@ -443,7 +421,7 @@ test "forecast needs some leads, and takes no start or outcome" with scenarios {
     }
 
     reason = "forecast counts all of your leads and outcomes, so it can't take"
-    expect run_command("forecast - --from Demo", input: pipeline) == refused(2, "{reason} --from")
+    expect run_command("forecast - --from Demo", input: software) == refused(2, "{reason} --from")
     expect run_command("forecast looping --outcome x") == refused(2, "{reason} --outcome")
     expect run_command("--outcome Won --from x forecast looping")
       == refused(2, "{reason} --from or --outcome")
@@ -452,7 +430,7 @@ test "forecast needs some leads, and takes no start or outcome" with scenarios {
 
 test "steps --profit ranks every move by the total profit" with scenarios {
   with_tool(() => {
-    expect run_command("steps - --profit", input: pipeline) == printed("""
+    expect run_command("steps - --profit", input: software) == printed("""
       Warning: Legal has no recorded exits, so its leads count as stuck.
 
       Today, your leads bring a profit of 60442.51.
@@ -535,7 +513,7 @@ test "steps --profit needs leads and a value, and takes no start or outcome" wit
     )
 
     option = each("--from", "--outcome")
-    expect run_command("steps - --profit {option} Won", input: pipeline)
+    expect run_command("steps - --profit {option} Won", input: software)
       == refused(2, "--profit counts all of your leads and outcomes, so it can't take {option}")
   })
 }
@@ -585,7 +563,7 @@ test "the share and the cost after Then are those of the rate that's told" with 
       Ad -> Lead has to rise from 0.00% to 0.01% (+0.01 pt).
       Then 0.01% of leads from Ad end in Won, at a cost of 200.00 each.
       """)
-    expect run_command("target - --step Demo->Lost --share 12% --places 0", input: pipeline)
+    expect run_command("target - --step Demo->Lost --share 12% --places 0", input: software)
       == printed("""
         Warning: Legal has no recorded exits, so its leads count as stuck.
 
@@ -849,7 +827,7 @@ test "steps --csv says on standard error where a sorted file's leads start" with
       Warning: Legal has no recorded exits, so its leads count as stuck.
       Today, 76.51% of leads from Demo end in Lost, at a cost of 260.60 each.
       """
-    sorted = pipeline.lines().sorted().join("\n")
+    sorted = software.lines().sorted().join("\n")
     expect run_command("steps - --csv", input: sorted) == printed_with_aside(aside, """
       Step,Rate,New rate,Lost,Gain,Cost per Lost,Lost at 0%,Lost at 100%
       Demo -> Proposal,44.44%,43.44%,77.09%,+0.58%,255.07,100.00%,40.00%
