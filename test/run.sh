@@ -41,6 +41,10 @@ expect_text err 'no such file or folder'
 if [ -w /dev/full ]; then
   expect_exit 3 sh -c '"$PROGRAM" solve in > /dev/full'
   expect_text err 'the output is incomplete'
+
+  # A warning that's lost changes neither the exit code nor the table.
+  expect_exit 0 sh -c '"$PROGRAM" solve in --csv --places 0 2> /dev/full'
+  expect_text out 'Lead,33%,67%,2,0,0'
 fi
 
 expect_exit 0 "$PROGRAM" --help

@@ -73,6 +73,18 @@ test "steps stops a cut at 0%, and raises a rate that makes no difference" with 
   })
 }
 
+test "a row's figures are those of the exact new rate, and not the printed one" with scenarios {
+  with_tool(() => {
+    // The new rates are 50.4% and 49.6%. At 50%, each win would still cost 2000, with no profit.
+    even = "outcome Won\nA -> Won: 1\nA -> B: 1\ncost A: 1000\nvalue Won: 2000\nleads A: 1"
+    command = "steps - --by 0.4% --places 0 --csv"
+    expect run_command(command, input: even).stdout.lines()[1]
+      == "A -> Won,50%,50%,50%,+0%,1984,0%,100%"
+    expect run_command("{command} --profit", input: even).stdout.lines()[1]
+      == "A -> Won,50%,50%,1008,1000,8,+8"
+  })
+}
+
 test "steps --profit ranks every move by the total profit" with scenarios {
   with_tool(() => {
     expect run_command("steps - --profit", input: software) == printed("""
