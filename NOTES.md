@@ -42,9 +42,9 @@ These are the ones that neither SPEC.md nor README.md gives.
   - a move that leaves an outcome, a value for a stage, or leads for an outcome
 - `forecast` and `--profit` refuse a file where no stage has more than 0 leads, and `--profit` one
   with no `value` line. The message names each line to add.
-- Options are refused before the file is read: `--csv` first, and then `--from` and `--outcome`,
-  where the message names each one to drop. A percentage needs its % sign, and `--places` goes up to
-  255.
+- Options that don't go together are refused before the file is read: `--csv` first, and then
+  `--from` and `--outcome`, where the message names each one to drop.
+- A percentage on the command line needs its % sign, and `--places` goes up to 255.
 
 ### Warnings
 - Warnings come first in every command's output, and don't change the exit code. With `--csv`, no

@@ -1,11 +1,41 @@
 # Leads That Loop Back
 
-`leads` solves a sales funnel with return paths exactly. Leads move backward as well as forward, so
-multiplying stage percentages is wrong: for the funnel in examples/, 40% × 44.4% × 40% says that
-7.11% of leads are won, and the true share is 9.41%. It assumes that each move depends only on the
+`leads` is a command for marketers. You give it counts of how leads moved between the stages of your
+sales funnel. It tells you how many will be won in the end, what they cost, and which step is most
+worth fixing.
+
+Leads move backward as well as forward, so multiplying stage percentages gives the wrong answer. For
+the funnel in examples/, 40% × 44.4% × 40% says that 7.11% of leads are won, and the true share is
+9.41%. `leads` counts every return path exactly. It assumes that each move depends only on the
 current stage.
 
-Build it with `stet build -o tmp/leads`.
+## Try it
+In this folder, build the program with `stet build -o tmp/leads`. Then run `solve`, which gives each
+stage's eventual outcomes, visits and cost.
+
+    $ tmp/leads solve examples/software.funnel
+    Warning: Legal has no recorded exits, so its leads count as stuck.
+
+    Where a lead ends up, and its average visits and cost on the way:
+
+    From         Won    Lost  (stuck)  Visits    Cost  Cost per Won
+    Lead       9.41%  89.41%    1.18%    2.42   96.00       1020.00
+    Demo      20.88%  76.51%    2.61%    2.13  199.38        954.75
+    Nurture    3.53%  96.03%    0.44%    1.91   37.50       1062.50
+    Proposal  45.22%  49.13%    5.65%    1.58  249.84        552.50
+    Legal      0.00%   0.00%  100.00%    1.00    0.00             -
+
+    The average lead that starts at Lead:
+
+    At        Visits  Cost per visit   Cost
+    Lead        1.18            5.00   5.88
+    Demo        0.53           80.00  42.35
+    Nurture     0.47            1.50   0.71
+    Proposal    0.24          200.00  47.06
+    Legal       0.01            0.00   0.00
+
+So 9.41% of the leads at the stage Lead are won, and you spend 1020.00 for each win. Another 1.18%
+are stuck, because they reach Legal and no lead was ever seen to leave it.
 
 ## Describe the funnel
 Write a text file with lines like these. They may come in any order, but the order picks the default
@@ -36,26 +66,12 @@ even of 0. `forecast` and `steps --profit` have no start.
 
     Warning: no move leads to Dmeo, so check the spelling unless leads start there.
 
-## Ask about it
-**`solve`** gives each stage's eventual outcomes, visits and cost.
-
-    $ tmp/leads solve examples/software.funnel
-    Warning: Legal has no recorded exits, so its leads count as stuck.
-
-    Where a lead ends up, and its average visits and cost on the way:
-
-    From         Won    Lost  (stuck)  Visits    Cost  Cost per Won
-    Lead       9.41%  89.41%    1.18%    2.42   96.00       1020.00
-    Demo      20.88%  76.51%    2.61%    2.13  199.38        954.75
-    Nurture    3.53%  96.03%    0.44%    1.91   37.50       1062.50
-    Proposal  45.22%  49.13%    5.65%    1.58  249.84        552.50
-    Legal      0.00%   0.00%  100.00%    1.00    0.00             -
-    …
-
-**`steps`** ranks the value of fixing any one step. It adds one percentage point to each rate in
-turn, or as many as you say with `--by 5%`. Where that would lower your share, it cuts the rate by
-as much instead. The stage's other exits shrink or grow in proportion. The last two columns show the
-share if no lead took the step, and if all did.
+## Ask more about it
+**`steps`** ranks the value of fixing any one step, by how much it adds to the share of leads that
+are won, whatever their values are. It adds one percentage point to each rate in turn, or as many as
+you say with `--by 5%`. Where that would lower your share, it cuts the rate by as much instead. The
+last two columns show the share if no lead took the step, and if all did. Whenever a command changes
+a rate, the stage's other exits shrink or grow in proportion to their counts.
 
     $ tmp/leads steps examples/software.funnel
     Warning: Legal has no recorded exits, so its leads count as stuck.
@@ -68,10 +84,17 @@ share if no lead took the step, and if all did.
     Lead -> Demo       40.00%    41.00%  9.64%  +0.22 pt       1018.25      0.00%       22.07%
     Proposal -> Won    40.00%    41.00%  9.63%  +0.21 pt        995.26      0.00%       20.81%
     Demo -> Lost       33.33%    32.33%  9.58%  +0.17 pt       1012.22     15.47%        0.00%
-    …
+    Lead -> Lost       30.00%    29.00%  9.57%  +0.16 pt       1019.12     14.55%        0.00%
+    Proposal -> Lost   30.00%    29.00%  9.56%  +0.15 pt       1005.51     14.24%        0.00%
+    Demo -> Nurture    22.22%    21.22%  9.53%  +0.12 pt       1013.21     12.02%        0.00%
+    Proposal -> Legal   5.00%     4.00%  9.52%  +0.11 pt       1009.29      9.98%        0.00%
+    Lead -> Nurture    30.00%    29.00%  9.51%  +0.10 pt       1018.86     12.08%        0.00%
+    Proposal -> Demo   25.00%    24.00%  9.49%  +0.08 pt       1006.92     11.10%        0.00%
+    Nurture -> Lead    37.50%    38.50%  9.46%  +0.04 pt       1020.00      8.00%       13.33%
+    Nurture -> Lost    62.50%    61.50%  9.46%  +0.04 pt       1020.00     13.33%        8.00%
 
 **`target`** finds the rate that one step needs for a share of the leads to be won. That rate is
-rounded so that it's enough, and the last line is what you get at the rate as it's printed.
+rounded so that it's enough.
 
     $ tmp/leads target examples/software.funnel --step "Demo -> Proposal" --share 12%
     Warning: Legal has no recorded exits, so its leads count as stuck.
@@ -80,6 +103,9 @@ rounded so that it's enough, and the last line is what you get at the rate as it
     The target of 12% is reachable.
     Demo -> Proposal has to rise from 44.44% to 55.35% (+10.91 pt).
     Then 12.00% of leads from Lead end in Won, at a cost of 915.57 each.
+
+Only the line after "Then" uses a rate as it's printed. A row of `steps` gives its figures at the
+exact new rate, and not at the rounded one that it prints.
 
 **`forecast`** says what the leads that you have now will bring in. Each still pays for its visit to
 the stage that it's in. Every row is rounded from its own exact figures, so a column may not add up
@@ -109,18 +135,29 @@ shows whichever pays more. So it may advise fewer wins, where they cost more tha
     Proposal -> Won    40.00%    41.00%  174550.50  109985.31  64565.19  +4122.68
     Proposal -> Lost   30.00%    29.00%  173425.00  110424.01  63001.00  +2558.49
     Demo -> Proposal   44.44%    45.44%  174507.77  111594.91  62912.86  +2470.35
-    …
+    Proposal -> Demo   25.00%    24.00%  172040.96  109656.94  62384.02  +1941.52
+    Proposal -> Legal   5.00%     4.00%  172697.32  110370.54  62326.78  +1884.27
+    Demo -> Lost       33.33%    32.33%  173413.52  111269.10  62144.42  +1701.91
+    Demo -> Nurture    22.22%    21.22%  172616.56  110835.39  61781.17  +1338.66
+    Lead -> Demo       40.00%    41.00%  174048.20  112352.96  61695.24  +1252.74
+    Lead -> Lost       30.00%    29.00%  173052.63  111761.02  61291.61   +849.10
+    Lead -> Nurture    30.00%    29.00%  172147.37  111120.75  61026.62   +584.11
+    Nurture -> Lead    37.50%    38.50%  171350.40  110688.12  60662.28   +219.77
+    Nurture -> Lost    62.50%    61.50%  171350.40  110688.12  60662.28   +219.77
 
-**`--csv`** prints just the table of `forecast` or `steps`, or the first one of `solve`, for a
-spreadsheet. Any warnings go to standard error, so you still see them. Plain `steps` follows them
-with its "Today, …" line, which names the start and the outcome that it ranked.
+## Save a table for a spreadsheet
+`--csv` prints just the table of `forecast` or `steps`, or the first one of `solve`. Add `> q3.csv`
+to save it. Any warnings go to standard error, so you still see them and they aren't in the file.
+Plain `steps` follows them with its "Today, …" line, which names the start and the outcome that it
+ranked.
 
-    $ tmp/leads forecast examples/software.funnel --csv > q3.csv
+    $ tmp/leads forecast examples/software.funnel --csv
     Warning: Legal has no recorded exits, so its leads count as stuck.
-    $ cat q3.csv
     From,Leads,Won,Lost,(stuck),Revenue,Cost,Profit
     Lead,1000,94.12,894.12,11.76,141176.47,96000.00,45176.47
-    …
+    Demo,40,8.35,30.60,1.05,12529.41,7975.00,4554.41
+    Proposal,25,11.31,12.28,1.41,16957.72,6246.09,10711.63
+    Total,1065,113.78,937.00,14.22,170663.60,110221.09,60442.51
 
 The cells are those of the ordinary table, except that a gain of +0.23 pt is +0.23%. A cell with a
 comma or a double quote is put in double quotes, with its own doubled. Names are otherwise written
@@ -131,6 +168,7 @@ columns that heading, and a stage called Total gives a forecast two such rows.
 If today's cost is endless, `steps --profit --csv` has nothing to rank, and fails with exit code 1.
 A run that's refused leaves the file empty.
 
+## Options and exit codes
 | Option | What it does |
 |-|-|
 | `--from STAGE` | Sets where leads start. The default is where the file's first move is from. |
@@ -144,9 +182,11 @@ A run that's refused leaves the file empty.
 a spreadsheet would read 1/2 as a date.
 
 The file `-` is standard input. The exit code is 0 for any answer, including "not reachable", 1 for
-a mistake or a missing line in the funnel, 2 for a bad option or an unreadable file, and 3 if output
-was lost. A closed pipe, as with `| head`, ends it quietly with 141.
+a mistake or a missing line in the funnel, and 2 for a bad option or an unreadable file. Exit code 3
+is for lost standard output alone. A warning that can't be written to standard error doesn't change
+the code. A closed pipe, as with `| head`, ends the program quietly with 141.
 
+## How long it takes
 There's no limit on counts or stages. The time depends on the funnel's shape, and hardly at all on
 the order of its lines. These are rough times on four cores:
 
@@ -164,93 +204,29 @@ the order of its lines. These are rough times on four cores:
 `forecast` and `target` take at most about as long as `solve`.
 
 ## How sure the answers are
-A lead *arrives* at a stage or an outcome each time that it starts or moves there. The *flow
-equations* say that the leads who arrive at a stage leave it at your rates, unless they're stuck.
+**Some things are checked on every run,** and the program stops with an error if one fails. It checks
+that its solution accounts for every lead at every stage, that a target's exact rate gives the
+target, and that neither 0% nor 100% meets a target that's out of reach. It also checks that no row
+of `steps --profit` has less profit than today.
 
-**Checked on every run.** These aren't proved. The program tests each one as it works, and stops with
-an error if it fails:
-- The arrivals that it finds satisfy the flow equations exactly, and none is negative.
-- Solving the funnel again at a target's required rate gives exactly the target.
-- A target that's called out of reach isn't met at a rate of 0% or of 100%.
-- No row of `steps --profit` has less profit than today, or an endless loss.
+**These things are proved** for every funnel, in any run that passes those checks and has enough
+memory. They're about what's worked out after your file is read, and before it's printed.
+- From every stage, the shares of the outcomes and of being stuck add up to exactly one, and to
+  exactly 100% once they're rounded. Each outcome's share is the only one that your counts allow.
+- Every stage with no recorded exits is found, and its leads count as stuck.
+- Visits and costs count every return to a stage, unless they're endless.
+- A forecast's rounded outcomes and stuck leads add up to exactly the leads in their row.
+- A ranking has every move, best first, with the figures that you'd get by changing just that rate.
+  Plain `steps` never advises a change that lowers your share.
+- The rate that `target` tells you is from 0% to 100%, and meets your target even though it's
+  rounded. If a target is called out of reach, no rate of that step meets it.
 
-**Proved,** for every funnel, in each run that passes those checks and has enough memory. All but the
-last two are about the figures that are worked out once your file and options have been read. It's
-only tested that those are read as you meant, and that each figure is printed in the right place.
-- *Shares.* A stage's share of each outcome is the only one that the flow equations allow for leads
-  who start there. The stuck share is counted too, and isn't just what's left over. Together they
-  come to exactly one. Rounded, they add up to exactly 100%, and each is off by less than one in its
-  last digit.
-- *Stuck leads.* A stage is on the list of dead ends exactly if it has no recorded exits, and all of
-  its leads are in the stuck share. No recorded moves lead to an outcome from a stage that's counted
-  as stuck.
-- *Stray stages.* A stage is on the list of those that no move leads to exactly if no other stage has
-  a move to it, it has no `leads` line, and it isn't the run's start. Which start a run has, if any,
-  is only tested.
-- *Visits and cost.* Unless they're endless, a lead's visits count every arrival at a stage, and its
-  cost charges for every arrival at a stage or an outcome. The cost per outcome is that cost over the
-  outcome's share. Total visits are endless exactly if some leads reach a stuck stage that has exits.
-  Finding the loops with no way out, and so which costs are endless, is only tested.
-- *Changing a rate.* The step gets the rate that was asked for, the stage's other exits keep their
-  proportions, and the other stages, the outcomes and the costs are left alone.
-- *Plain `steps`* has every move, best first. Each one's figures are those of the funnel with that
-  rate raised, as far as 100%, or else lowered, as far as 0%. It's lowered exactly if raising it
-  would lower the share, and no row's share is below today's.
-- *`target`* says "already met" exactly if today's share is enough.
-  - A required rate lies between zero and one. So does the rounded rate that you're told, and that
-    rate meets the target too. The share and the cost after "Then" are those of that rounded rate.
-  - If any rate above 0% is said to do, today's is 0%, and every higher one gives the same share,
-    which meets the target.
-  - If a target is out of reach, no rate from 0% to 100% meets it, or beats the share that's called
-    the best. Any rate that it's said to need is below 0% or above 100%.
-  - Today's share, the one after "Then" and the one that any rise gives are each rounded to at least
-    the target exactly if they meet it. The best share is rounded to less than a target that's out
-    of reach, and to no less than today's share is.
-- *`forecast`* picks exactly the stages with more than 0 leads, in order.
-  - A stage's shares and cost are those above, for its own leads. Its revenue is the sum of each
-    outcome's arrivals times its value, and its profit is that less the cost. The loss is endless
-    exactly if the cost is.
-  - The Total follows all of the leads together, each from the stage that it's in. That it comes to
-    the sum of the rows is only tested.
-  - A row's rounded outcomes and stuck add up to exactly its leads, and each is off by less than one
-    in its last digit.
-- *`steps --profit`* has every move, best first, unless today's cost is endless. Each one's money is
-  the Total's with that rate raised, as far as 100%, or else lowered, as far as 0%. It's lowered
-  exactly if that gives more profit, where an endless loss is worse than any other.
-- *`--csv`.* Each table has a header, and every row has as many cells. If no cell has a line break,
-  a strict reader of CSV gets back exactly those rows and cells, whatever commas and quotes they
-  have. It's only tested that no name has a line break, that the cells are the ordinary table's, and
-  that the file has nothing but the table. No real spreadsheet was tried, and one may change a name
-  such as `007` or `3-4` as it opens the file.
-- *Reading* has just one proof: a file is refused if it has a line that the program can't read, other
-  than a blank line or a comment. Which lines it can read, and that each of them counts, is only
-  tested.
+**Other things are only tested.** Among them are reading your file and options as you meant them,
+finding the loops with no way out and so the endless costs, a forecast's Total being the sum of its
+rows, the Gain columns, the wording, and printing each figure in its right place. So is whether the
+checks above pass. Many tests compare the program with one of two models, on small generated funnels.
+CSV was read back with a library, but no real spreadsheet was tried, and one may change a name such
+as `007` or `3-4` as it opens the file.
 
-The proofs that compare one rate with another are in src/proofs/, starting from shape.stet.
-
-**Only tested:**
-- Against an exact model that adds up all paths, on funnels with up to three outcomes, four stages
-  and counts past 2^128, and in part against one that moves leads a step at a time:
-  - That the checks above pass, so that there's an answer at all.
-  - That every loop with no way out is found, which stages are in it, and so which single stages'
-    visits and which costs are endless.
-  - The printed warnings, tables and advice, including that each figure is in its own row and
-    column, the gains, the order of ties, the change in points that a target needs, and the rate
-    that an impossible target would need.
-  - That the shares in `target` are rounded half up wherever that keeps them on their side of it.
-  - That a forecast's Total is the sum of its rows, that its `--exact` numbers add up to its leads,
-    and that the rounded ones go by largest remainder, with ties to the first.
-  - That each line of the file ends up in the funnel with its own names and number, in any order.
-- On generated files with up to seven stages: that the warning of stray stages comes last and names
-  them in order, and that each command excuses its own start, if it has one, and no other.
-- On generated funnels with commas, quotes and spaces in their names: that the csv library reads
-  `--csv` as one table, with the cells of the ordinary one.
-- On generated funnels: that with `--csv`, standard error has just the warnings, and for plain
-  `steps` the "Today, …" line.
-- On both shapes with campaigns, in four orders of their lines: that every command gives the same
-  rows, in about the same time.
-- For every Unicode character: that a name with it is refused, or is the same in both tables.
-- On one small file: that an invisible character anywhere, or other spacing in a name, never changes
-  the figures.
-- By examples: which lines are refused, the options and exit codes, when an impossible target has
-  no rate at all, and the rounding and wording of the rest of the text.
+To run the proofs and the tests, use `stet prove` and `stet test --scripts`. A few smaller things are
+proved too, and `stet prove --list-claims` lists them all.

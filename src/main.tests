@@ -72,18 +72,21 @@ pub fn refused(exit_code: u8, message: Str) -> CommandResult {
   CommandResult { exit_code, stderr: "leads: {message}\n" }
 }
 
-test "the example gives the answers that README.md shows" with scenarios {
+const readme: Str = embed "../README.md"
+
+test "each example in README.md has its command's whole output" with scenarios {
+  examples = readme.split_text("\n    $ tmp/leads ").list()[1..]
+  expect examples.size == 6
   with_tool(() => {
-    write_file("software", software)
-    expect run_command("solve software").stdout
-      .contains("Lead       9.41%  89.41%    1.18%    2.42   96.00       1020.00")
-    expect run_command("steps software").stdout
-      .contains("Demo -> Proposal   44.44%    45.44%  9.64%  +0.23 pt       1008.34")
-    expect run_command("steps software").stdout.lines()[9].starts_with("Demo -> Lost ")
-    expect run_command("steps software --profit").stdout
-      .contains("Proposal -> Won    40.00%    41.00%  174550.50  109985.31  64565.19  +4122.68")
-    expect run_command("target software --step Demo->Proposal --share 12%").stdout
-      .contains("Demo -> Proposal has to rise from 44.44% to 55.35% (+10.91 pt).")
+    write_file("examples/software.funnel", software)
+    for example in examples {
+      lines = example.lines()
+      end = lines[1..].find_where(line => not line.is_empty() and not line.starts_with("    "))
+        else panic("a paragraph follows it")
+      shown = lines[1..end].map(line => "{line.trim_prefix("    ")}\n").join("")
+      answer = run_command(lines[0])
+      expect answer.exit_code == 0 and answer.stderr + answer.stdout == shown
+    }
   })
 }
 
