@@ -60,6 +60,33 @@ pub const quarter = """
   leads Sales demo: 7
   """
 
+pub const costly_trap = """
+  outcome Won
+  outcome Lost
+  Lead -> Won: 3
+  Lead -> Lost: 3
+  Lead -> Legal: 1
+  Lead -> Email: 1
+  Email -> Call: 2
+  Call -> Email: 5
+  cost Lead: 4
+  cost Call: 2
+  cost Won: 16
+  """
+
+pub const mixed_case = """
+  # Names ignore case, and a repeated move is added up.
+  outcome Won
+  outcome Lost
+  Lead -> Demo: 20
+  lead -> DEMO: 10
+  Lead -> Lost: 30
+  Demo -> Won: 10
+  Demo -> Lead: 20
+  cost lead: 6
+  cost Demo: 12
+  """
+
 pub const software: Str = embed "../examples/software.funnel"
 
 pub fn with_tool(scene: fn()) {

@@ -1,6 +1,6 @@
 // What --csv prints, and what it sends to standard error.
 import server/scenarios { CommandResult, run_command, write_file }
-import ../main { chasing, printed, quarter, snagged, software, with_tool }
+import ../main { chasing, costly_trap, printed, quarter, snagged, software, with_tool }
 import ../model { Drawing, Pick }
 
 // `aside` is what goes to standard error.
@@ -207,6 +207,18 @@ test "with an endless cost, --csv has a forecast but no ranking by profit" with 
     expect run_command("steps - --profit --csv", input: chasing) == CommandResult {
       exit_code: 1,
       stderr: warning
+        + "leads: Today, your leads have an endless cost, so no step can be ranked.\n",
+    }
+  })
+}
+
+test "every warning comes before the refusal of a ranking by profit" with scenarios {
+  with_tool(() => {
+    priced = "{costly_trap}\nvalue Won: 100\nleads Lead: 8"
+    expect run_command("steps - --profit --csv", input: priced) == CommandResult {
+      exit_code: 1,
+      stderr: "Warning: Legal has no recorded exits, so its leads count as stuck.\n"
+        + "Warning: leads circle forever in Email, Call, so they count as stuck.\n"
         + "leads: Today, your leads have an endless cost, so no step can be ranked.\n",
     }
   })

@@ -1,6 +1,6 @@
 // The funnels and options that each command refuses, with its message and exit code.
 import server/scenarios { run_command, write_file }
-import ../main { looping, quarter, refused, software, with_tool }
+import ../main { looping, mixed_case, quarter, refused, software, with_tool }
 
 test "a bad funnel exits with 1, and a bad request with 2" with scenarios {
   with_tool(() => {
@@ -98,5 +98,15 @@ test "any other refusal is the same with --csv, and prints no table" with scenar
     answer = run_command("{command} --csv", input: "Lead to Won")
     expect answer.exit_code != 0 and answer.stdout == ""
     expect answer == run_command(command, input: "Lead to Won")
+  })
+}
+
+test "of several faults, the options come first, then a bad line, then a missing one"
+    with scenarios {
+  with_tool(() => {
+    expect run_command("forecast - --from Lead --csv --exact", input: "Lead to Won")
+      == refused(2, "--csv can't take --exact, as a spreadsheet would read 1/2 as a date")
+    expect run_command("steps - --profit", input: "{mixed_case}\ncost Won: 0\ncost won: 0")
+      == refused(1, "line 12: this name already has a cost")
   })
 }

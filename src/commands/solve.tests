@@ -1,6 +1,6 @@
 // The tables that `solve` prints.
 import server/scenarios { run_command }
-import ../main { looping, printed, with_tool }
+import ../main { costly_trap, looping, printed, with_tool }
 
 test "solve counts the return paths" with scenarios {
   with_tool(() => {
@@ -34,6 +34,32 @@ test "solve takes standard input, a start and an outcome, and prints fractions" 
       At    Visits  Cost per visit  Cost
       Lead     2/3               3     2
       Demo     4/3              30    40
+      """)
+  })
+}
+
+test "a trap that charges makes the cost endless, but not at its free stages" with scenarios {
+  with_tool(() => {
+    expect run_command("solve - --places 1", input: costly_trap) == printed("""
+      Warning: Legal has no recorded exits, so its leads count as stuck.
+      Warning: leads circle forever in Email, Call, so they count as stuck.
+
+      Where a lead ends up, and its average visits and cost on the way:
+
+      From     Won   Lost  (stuck)   Visits     Cost  Cost per Won
+      Lead   37.5%  37.5%    25.0%  endless  endless       endless
+      Legal   0.0%   0.0%   100.0%      1.0      0.0             -
+      Email   0.0%   0.0%   100.0%  endless  endless             -
+      Call    0.0%   0.0%   100.0%  endless  endless             -
+
+      The average lead that starts at Lead:
+
+      At      Visits  Cost per visit     Cost
+      Won        0.4            16.0      6.0
+      Lead       1.0             4.0      4.0
+      Legal      0.1             0.0      0.0
+      Email  endless             0.0      0.0
+      Call   endless             2.0  endless
       """)
   })
 }

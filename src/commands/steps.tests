@@ -1,6 +1,6 @@
 // The rankings that `steps` prints, by share and by profit.
 import server/scenarios { run_command }
-import ../main { chasing, printed, software, with_tool }
+import ../main { chasing, mixed_case, printed, software, with_tool }
 
 test "steps ranks the value of moving each rate" with scenarios {
   with_tool(() => {
@@ -69,6 +69,21 @@ test "steps stops a cut at 0%, and raises a rate that makes no difference" with 
       Lead -> Demo  100.00%   100.00%   92.31%   0.00 pt        100.00      0.00%       92.31%
       Demo -> Demo   35.00%    45.00%   92.31%   0.00 pt        118.18     92.31%        0.00%
       Lead -> Lost    0.00%     0.00%   92.31%   0.00 pt        100.00     92.31%        0.00%
+      """)
+  })
+}
+
+test "steps has one row for a move that's listed twice" with scenarios {
+  with_tool(() => {
+    expect run_command("steps - --by 25% --exact", input: mixed_case) == printed("""
+      Today, 1/4 of leads from Lead end in Won, at a cost of 72 each.
+      With one rate moved by 25% the way that helps, best first:
+
+      Step          Rate  New rate   Won   Gain  Cost per Won  Won at 0%  Won at 100%
+      Lead -> Demo   1/2       3/4   1/2   +1/4            60          0            1
+      Lead -> Lost   1/2       1/4   1/2   +1/4            60          1            0
+      Demo -> Won    1/3      7/12  7/19  +9/76         288/7          0          1/2
+      Demo -> Lead   2/3      5/12  7/19  +9/76         288/7        1/2            0
       """)
   })
 }

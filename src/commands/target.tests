@@ -1,6 +1,6 @@
 // The advice that `target` prints.
 import server/scenarios { CommandResult, run_command }
-import ../main { printed, software, with_tool }
+import ../main { costly_trap, mixed_case, printed, software, with_tool }
 
 fn answered(verdict: Str) -> CommandResult {
   printed("Today, 33.33% of leads from Lead end in Won, at a cost of 72.00 each.\n{verdict}")
@@ -174,5 +174,36 @@ test "the share that any rise gives isn't rounded down below the target" with sc
     trapped = "outcome Won\nA -> B: 1\nA -> Gone: 2\nB -> B: 1\nB -> Won: 0"
     answer = run_command("target - --step B->Won --share 33.333%", input: trapped)
     expect answer.stdout.ends_with("Any such rate gives 33.34%.\n")
+  })
+}
+
+test "any rise can free leads from an endless cost" with scenarios {
+  with_tool(() => {
+    expect run_command("target - --step Call->Won --share 45%", input: costly_trap) == printed("""
+      Warning: Legal has no recorded exits, so its leads count as stuck.
+      Warning: leads circle forever in Email, Call, so they count as stuck.
+
+      Today, 37.50% of leads from Lead end in Won, at an endless cost.
+      The target of 45% is reachable.
+      Call -> Won only has to rise above 0%, since it frees trapped leads. Any such rate gives 50.00%.
+      """)
+  })
+}
+
+test "target ignores the case of names, in the file and in its options" with scenarios {
+  with_tool(() => {
+    command = "target - --step demo->won --share 60% --from demo --outcome lost --exact"
+    expect run_command(command, input: mixed_case) == printed("""
+      Today, 1/2 of leads from Demo end in Lost, at a cost of 48 each.
+      The target of 60% is reachable.
+      Demo -> Won has to fall from 1/3 to 1/4 (-1/12).
+      Then 3/5 of leads from Demo end in Lost, at a cost of 44 each.
+      """)
+    expect run_command("target - --step Demo->Won --share 100%", input: mixed_case) == printed("""
+      Today, 25.00% of leads from Lead end in Won, at a cost of 72.00 each.
+      The target of 100% is not reachable by this step alone.
+      No rate of Demo -> Won would meet it.
+      The best that it can give is 50.00%, at a rate of 100.00%.
+      """)
   })
 }
