@@ -39,6 +39,8 @@ proof fn nearest_is_no_lower(low: Fraction, high: Fraction, lower: Fraction, nea
 
   whole = nearest.bottom()
   both = low.bottom() * high.bottom()
+
+  // This chain leads from `lower` less half a digit, by `low` and `high`, to `nearest` and a half.
   prove (2 * lower.top() - 1) * both <= 2 * low.top() * whole * high.bottom()
   prove low.top() * whole * high.bottom() <= high.top() * whole * low.bottom()  // as low <= high
   prove 2 * high.top() * whole * low.bottom() < (2 * nearest.top() + 1) * both
